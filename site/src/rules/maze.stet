@@ -1,0 +1,102 @@
+// The maze is the list of what the tractor has sown so far, in the order that it drove.
+
+// Row 0 is planted first. The row after the last one is the headland, which is never planted.
+pub data Cell { row: Int, column: Int }
+
+// A slot is where a wall can stand. Along a row, place 2c is the far side of column c, and place
+// 2c + 1 is between columns c and c + 1. So the tractor passes a slot every half cell.
+pub data Slot { row: Int, place: Int }
+
+// A gap was the planter's own idea, and an opening is a wall that the player had it leave out.
+pub type Sowing = corn | gap | opening
+
+// The limit is far more than a screen can show, and keeps every sum here from overflowing.
+pub type Span = Int where 1 <= it <= 1000
+
+pub type Maze {
+  pub readonly columns: Span,
+  pub readonly rows: Span,
+  pub readonly sown: List<Sowing>,
+}
+  claim @sown.size <= @rows * (2 * @columns - 1)
+
+pub fn Maze.new(columns: Span, rows: Span) -> Maze { Maze { columns, rows, sown: [] } }
+
+// This is the only way to change a maze.
+pub fn Maze.sow(edit self, sowing: Sowing) {
+  require not @is_finished()
+  claim @sown == old @sown + [sowing]
+  claim @grew_from(old self)
+
+  @sown.push(sowing)
+}
+
+// Whether all that was planted in the earlier maze is still just as it was.
+pub spec fn Maze.grew_from(self, earlier: Maze) -> Bool {
+  @columns == earlier.columns
+    and @rows == earlier.rows
+    and every slot: Slot { earlier.at(slot) is none or @at(slot) == earlier.at(slot) }
+}
+
+pub fn Maze.slots_per_row(self) -> Int { 2 * @columns - 1 }
+
+pub fn Maze.is_finished(self) -> Bool { @sown.size == @rows * @slots_per_row() }
+
+// This is also the number of the row that's being sown.
+pub fn Maze.finished_rows(self) -> Int { @sown.size / @slots_per_row() }
+
+pub fn runs_rightward(row: Int) -> Bool { row % 2 == 0 }
+
+// How many slots the tractor passes before it comes to this one.
+pub fn Maze.turn_of(self, slot: Slot) -> Int {
+  along = if runs_rightward(slot.row) { slot.place } else { @slots_per_row() - 1 - slot.place }
+  slot.row * @slots_per_row() + along
+}
+
+pub fn Maze.slot_of(self, turn: Size) -> Slot {
+  claim @turn_of(result) == turn and 0 <= result.place < @slots_per_row()
+
+  row = turn / @slots_per_row()
+  along = turn % @slots_per_row()
+  Slot { row, place: if runs_rightward(row) { along } else { @slots_per_row() - 1 - along } }
+}
+
+// This is none until the tractor has passed the slot.
+pub fn Maze.at(self, slot: Slot) -> Sowing? {
+  if not (0 <= slot.row < @rows and 0 <= slot.place < @slots_per_row()) { return none }
+  @sown.get(@turn_of(slot))
+}
+
+pub fn Maze.has(self, cell: Cell) -> Bool { 0 <= cell.row <= @rows and 0 <= cell.column < @columns }
+
+// A cell is planted once every side of it is settled. The others make up the unplanted edge.
+pub fn Maze.is_planted(self, cell: Cell) -> Bool {
+  if not @has(cell) { return false }
+  (row, place) = (cell.row, 2 * cell.column)
+  @at(Slot { row, place }) is not none
+    and (cell.column == 0 or @at(Slot { row, place: place - 1 }) is not none)
+    and (cell.column == @columns - 1 or @at(Slot { row, place: place + 1 }) is not none)
+}
+
+// Whether two cells are side by side, and the tractor has passed between them and sown no corn.
+pub fn Maze.joins(self, from: Cell, to: Cell) -> Bool {
+  if not @has(from) or not @has(to) { return false }
+  slot = slot_between(from, to) else return false
+  @at(slot) is some(:gap | :opening)
+}
+
+pub fn slot_between(a: Cell, b: Cell) -> Slot? {
+  if (a.row - b.row).abs() + (a.column - b.column).abs() != 1 { return none }
+  Slot { row: min(a.row, b.row), place: a.column + b.column }
+}
+
+pub fn Slot.is_far_side(self) -> Bool { @place % 2 == 0 }
+
+pub fn Cell.neighbors(self) -> [Cell; 4] {
+  [
+    Cell { row: @row + 1, column: @column },
+    Cell { row: @row, column: @column - 1 },
+    Cell { row: @row, column: @column + 1 },
+    Cell { row: @row - 1, column: @column },
+  ]
+}
