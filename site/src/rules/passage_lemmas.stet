@@ -1,0 +1,113 @@
+// The inductions that the claims in passages.stet rest on.
+part of passages
+
+proof fn connects_within(maze: Maze, from: Cell, to: Cell, steps: Steps) {
+  require is_within(maze, from, to, steps.count)
+  claim connects(maze, from, to)
+}
+
+proof fn connects_to_itself(maze: Maze, cell: Cell) {
+  claim connects(maze, cell, cell)
+
+  connects_within(maze, cell, cell, Steps { count: 0 })
+}
+
+proof fn one_step_further(maze: Maze, from: Cell, last: Cell) {
+  require connects(maze, from, last)
+  claim every to: Cell {
+    if maze.joins(last, to) { connects(maze, from, to) }
+  }
+
+  prove every to: Cell {
+    every steps: Steps {
+      if maze.joins(last, to) and is_within(maze, from, last, steps.count) {
+        connects(maze, from, to)
+      }
+    }
+  } by {
+    connects_within(maze, from, to, Steps { count: max(steps.count, 0) + 1 })
+  }
+}
+
+proof fn one_step_earlier(maze: Maze, first: Cell, second: Cell) {
+  require maze.joins(first, second)
+  claim every to: Cell {
+    if connects(maze, second, to) { connects(maze, first, to) }
+  }
+
+  prove every to: Cell {
+    every steps: Steps {
+      if is_within(maze, second, to, steps.count) { connects(maze, first, to) }
+    }
+  } by {
+    starts_earlier(maze, first, second, to, steps.count)
+  }
+}
+
+proof fn starts_earlier(maze: Maze, first: Cell, second: Cell, to: Cell, steps: Int) {
+  require maze.joins(first, second) and is_within(maze, second, to, steps)
+  claim connects(maze, first, to)
+  decreases max(steps, 0)
+
+  connects_to_itself(maze, first)
+  one_step_further(maze, first, first)
+  prove every last: Cell {
+    if steps > 0 and maze.joins(last, to) and is_within(maze, second, last, steps - 1) {
+      connects(maze, first, to)
+    }
+  } by {
+    starts_earlier(maze, first, second, last, steps - 1)
+    one_step_further(maze, first, last)
+  }
+}
+
+proof fn nothing_is_missed(maze: Maze, found: Map<Cell, Cell>, start: Cell) {
+  require found.has(start) and every cell, _ in found { is_explored(maze, found, cell) }
+  claim every to: Cell {
+    if connects(maze, start, to) { found.has(to) }
+  }
+
+  prove every to: Cell {
+    every steps: Steps {
+      if is_within(maze, start, to, steps.count) { found.has(to) }
+    }
+  } by {
+    is_found(maze, found, start, to, steps.count)
+  }
+}
+
+proof fn is_found(maze: Maze, found: Map<Cell, Cell>, start: Cell, to: Cell, steps: Int) {
+  require found.has(start) and every cell, _ in found { is_explored(maze, found, cell) }
+  require is_within(maze, start, to, steps)
+  claim found.has(to)
+  decreases max(steps, 0)
+
+  prove every last: Cell {
+    if steps > 0 and is_within(maze, start, last, steps - 1) { found.has(last) }
+  } by {
+    is_found(maze, found, start, last, steps - 1)
+  }
+}
+
+proof fn planted_cell_is_settled(earlier: Maze, later: Maze, cell: Cell, to: Cell) {
+  require later.grew_from(earlier) and earlier.is_planted(cell) and later.joins(cell, to)
+  claim earlier.joins(cell, to)
+}
+
+proof fn no_new_way_out(earlier: Maze, later: Maze, from: Cell, to: Cell, steps: Int) {
+  require later.grew_from(earlier) and not reaches_edge(earlier, from)
+  require is_within(later, from, to, steps)
+  claim connects(earlier, from, to)
+  decreases max(steps, 0)
+
+  connects_to_itself(earlier, from)
+  prove every last: Cell {
+    if steps > 0 and later.joins(last, to) and is_within(later, from, last, steps - 1) {
+      connects(earlier, from, to)
+    }
+  } by {
+    no_new_way_out(earlier, later, from, last, steps - 1)
+    planted_cell_is_settled(earlier, later, last, to)
+    one_step_further(earlier, from, last)
+  }
+}
