@@ -111,3 +111,62 @@ proof fn no_new_way_out(earlier: Maze, later: Maze, from: Cell, to: Cell, steps:
     one_step_further(earlier, from, last)
   }
 }
+
+// Nobody is given up for lost too soon, since no later sowing could have let them out.
+proof fn sealed_in_for_good(earlier: Maze, later: Maze, cell: Cell) {
+  require later.grew_from(earlier) and not reaches_edge(earlier, cell)
+  claim not reaches_edge(later, cell)
+
+  prove every to: Cell {
+    every steps: Steps {
+      if is_within(later, cell, to, steps.count) { connects(earlier, cell, to) }
+    }
+  } by {
+    no_new_way_out(earlier, later, cell, to, steps.count)
+  }
+}
+
+proof fn is_still_within(earlier: Maze, later: Maze, from: Cell, to: Cell, steps: Int) {
+  require keeps_passages(earlier, later) and is_within(earlier, from, to, steps)
+  claim is_within(later, from, to, steps)
+  decreases max(steps, 0)
+
+  prove every last: Cell {
+    if steps > 0 and is_within(earlier, from, last, steps - 1) {
+      is_within(later, from, last, steps - 1)
+    }
+  } by {
+    is_still_within(earlier, later, from, last, steps - 1)
+  }
+}
+
+// If a cell's last side is left open, the cell beyond that side is still unplanted.
+proof fn the_edge_moves_on(earlier: Maze, later: Maze, sowing: Sowing, edge: Cell) {
+  require later.grew_from(earlier) and later.sown == earlier.sown + [sowing] and sowing != :corn
+  require not earlier.is_planted(edge) and later.is_planted(edge)
+  claim any next: Cell { later.joins(edge, next) and not later.is_planted(next) }
+
+  [ahead, left, right, _] = edge.neighbors()
+  prove (later.joins(edge, ahead) and not later.is_planted(ahead))
+    or (later.joins(edge, left) and not later.is_planted(left))
+    or (later.joins(edge, right) and not later.is_planted(right))
+}
+
+proof fn only_corn_seals(earlier: Maze, later: Maze, sowing: Sowing, cell: Cell) {
+  require later.grew_from(earlier) and later.sown == earlier.sown + [sowing] and sowing != :corn
+  require reaches_edge(earlier, cell)
+  claim reaches_edge(later, cell)
+
+  prove every edge: Cell {
+    every steps: Steps {
+      if is_within(earlier, cell, edge, steps.count) and not earlier.is_planted(edge) {
+        reaches_edge(later, cell)
+      }
+    }
+  } by {
+    is_still_within(earlier, later, cell, edge, steps.count)
+    connects_within(later, cell, edge, steps)
+    one_step_further(later, cell, edge)
+    if later.is_planted(edge) { the_edge_moves_on(earlier, later, sowing, edge) }
+  }
+}

@@ -1,5 +1,5 @@
 // Says what it is for a passage to connect two cells, and finds the cells that one does.
-import ./maze { Cell, Maze }
+import ./maze { Cell, Maze, Sowing }
 
 part passage_lemmas
 
@@ -92,16 +92,26 @@ pub proof fn a_step_changes_nothing(maze: Maze, from: Cell, to: Cell) {
   one_step_earlier(maze, to, from)
 }
 
-// Nobody is given up for lost too soon, since no later sowing could have let them out.
-pub proof fn sealed_in_for_good(earlier: Maze, later: Maze, cell: Cell) {
-  require later.grew_from(earlier) and not reaches_edge(earlier, cell)
-  claim not reaches_edge(later, cell)
-
-  prove every to: Cell {
-    every steps: Steps {
-      if is_within(later, cell, to, steps.count) { connects(earlier, cell, to) }
-    }
+pub proof fn what_a_sowing_changes(earlier: Maze, later: Maze, sowing: Sowing) {
+  require later.grew_from(earlier) and later.sown == earlier.sown + [sowing]
+  claim keeps_passages(earlier, later)
+  claim every cell: Cell {
+    if reaches_edge(later, cell) { reaches_edge(earlier, cell) }
   } by {
-    no_new_way_out(earlier, later, cell, to, steps.count)
+    if not reaches_edge(earlier, cell) { sealed_in_for_good(earlier, later, cell) }
+  }
+
+  claim every cell: Cell {
+    if sowing != :corn and reaches_edge(earlier, cell) { reaches_edge(later, cell) }
+  } by {
+    only_corn_seals(earlier, later, sowing, cell)
+  }
+}
+
+pub spec fn keeps_passages(earlier: Maze, later: Maze) -> Bool {
+  every a: Cell {
+    every b: Cell {
+      if earlier.joins(a, b) { later.joins(a, b) }
+    }
   }
 }

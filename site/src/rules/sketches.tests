@@ -1,4 +1,5 @@
 // Helpers that let a test write a maze as text.
+import ./game { Game }
 import ./maze { Cell, Maze, Sowing, Span, runs_rightward }
 
 pub fn cell(row: Int, column: Int) -> Cell { Cell { row, column } }
@@ -23,4 +24,13 @@ pub fn sketched(columns: Span, rows: Span, sketches: [Str]) -> Maze {
   }
 
   grown
+}
+
+// Adds a sketch of the next row to the game's plan.
+pub fn plan_sketch(edit game: Game, sketch: Str) {
+  game.add_to_plan(sowings(game.maze.finished_rows(), sketch).map(sowing => sowing == :corn))
+}
+
+pub fn sow_the_plan(edit game: Game) {
+  while not game.plan.is_empty() { _ = game.sow() }
 }
