@@ -168,11 +168,13 @@ pub fn Game.walk(edit self, number: Int, to: Cell) -> Bool {
 }
 
 // For each family, the number of the first family that a passage connects it to.
-pub fn Game.leaders(self) -> List<Int> {
-  @families.map(family => {
-    reach = explore(@maze, family.cell())
-    @families.find_where(other => reach.has(other.cell())) else panic("a family reaches itself")
+pub fn leaders_in(maze: Maze, families: [Family]) -> List<Int> {
+  families.map(family => {
+    reach = explore(maze, family.cell())
+    families.find_where(other => reach.has(other.cell())) else panic("a family reaches itself")
   })
 }
+
+pub fn Game.leaders(self) -> List<Int> { leaders_in(@maze, @families) }
 
 pub fn Game.group_count(self) -> Int { Set.of(@leaders()).size }
