@@ -7,6 +7,8 @@ pub const reunion_reward = 2
 // A route has every cell that the family has stood on, in order.
 pub data Family { route: List<Cell>, is_trapped: Bool } where route.size >= 1
 
+pub fn Family.gate(self) -> Cell { @route[0] }
+
 pub fn Family.cell(self) -> Cell { @route[@route.size - 1] }
 
 // These are the numbers of two families, one from each of the groups that were joined.

@@ -1,0 +1,28 @@
+// Plays whole games without a clock, to find out whether a field can be won.
+import ./advice
+import ./fields { Field }
+import ./game { Game }
+import ./planter
+
+pub fn rehearse(field: Field, seed: Int, wants_to_press: fn(Game) -> Bool) -> Game {
+  var game = planter.start_game(field, seed)
+  while not game.maze.is_finished() {
+    if game.plan.is_empty() { game.add_to_plan(planter.plan_row(game, field, seed)) }
+    if wants_to_press(game) { _ = game.press() }
+    _ = game.sow()
+  }
+
+  game
+}
+
+pub fn can_be_won(field: Field, seed: Int) -> Bool {
+  game = rehearse(field, seed, now => advice.should_press(now))
+  game.free_count() == field.families and game.group_count() == 1
+}
+
+// Most seeds can be won, so this seldom has to try more than two.
+pub fn fair_seed(field: Field, first: Int) -> Int {
+  var seed = first
+  while not can_be_won(field, seed) { seed += 1 }
+  seed
+}
