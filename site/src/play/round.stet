@@ -1,0 +1,133 @@
+// A round is a game as it unfolds in time. It can change the game only through the game's own
+// rules.
+import random { Rng }
+import ../rules/advice
+import ../rules/fields { Field }
+import ../rules/game { Game, Reunion }
+import ../rules/maze { Cell, Slot }
+import ../rules/passages { way_between }
+import ../rules/planter
+import ./tractor { Leg, Tractor }
+import ./walkers { Walker }
+
+const longest_tick = 0.04
+
+// With nobody left to save, the tractor finishes the maze this many times faster.
+const hopeless_speedup = 14.0
+
+pub type Happening =
+  | opened(Slot)
+  | reunited(pair: Reunion, way: List<Cell>)
+  | trapped(families: List<Int>)
+  | out_of_tokens
+  | out_of_reach
+
+pub data News { what: Happening, at: F64 }
+
+pub type Round {
+  pub readonly field: Field,
+  pub readonly seed: Int,
+  pub readonly game: Game,
+  pub readonly walkers: List<Walker>,
+  pub readonly tractor: Tractor = Tractor {},
+  pub readonly seconds: F64 = 0.0,
+  pub readonly news: List<News> = [],
+  // A demonstration makes its own presses.
+  is_demonstration: Bool,
+  rng: Rng,
+}
+
+pub fn Round.new(field: Field, seed: Int, is_demonstration: Bool = false) -> Round {
+  var game = planter.start_game(field, seed)
+  game.add_to_plan(planter.plan_row(game, field, seed))
+  walkers = List.filled_by(field.families, number => Walker(number, game.families[number].gate()))
+  Round { field, seed, game, walkers, is_demonstration, rng: random.new(seed) }
+}
+
+pub fn Round.is_over(self) -> Bool {
+  @tractor.leg == :gone
+    and @walkers.count(walker => walker.whereabouts == :out and not walker.is_moving())
+      == @game.free_count()
+}
+
+// One star is for getting anyone out, two for everyone, and three if they're all reunited too.
+pub fn Round.stars(self) -> Int {
+  if @game.free_count() < @game.families.size { return min(@game.free_count(), 1) }
+  if @game.group_count() == 1 { 3 } else { 2 }
+}
+
+pub fn Round.slot_in_plan(self, at: Size) -> Slot { @game.maze.slot_of(@game.maze.sown.size + at) }
+
+// The wall that a press would leave out. The tractor can't reach any while it's turning.
+pub fn Round.target(self) -> Slot? {
+  if @tractor.leg != :passing { return none }
+  @slot_in_plan(try @game.target())
+}
+
+pub fn Round.press(edit self) {
+  if @target() is some(slot) {
+    @report(if @game.press() { :opened(slot) } else { :out_of_tokens })
+  } else if not @game.maze.is_finished() and not @game.plan.has(:opening) {
+    @report(:out_of_reach)
+  }
+}
+
+pub fn Round.advance(edit self, seconds: F64) {
+  var left = seconds
+  while left > 0.0 {
+    tick = min(left, longest_tick)
+    left -= tick
+    @seconds += tick
+    @drive(if @game.free_count() == 0 { tick * hopeless_speedup } else { tick })
+    for edit walker in @walkers { walker.advance(tick, edit @game, edit @rng) }
+  }
+}
+
+fn Round.drive(edit self, seconds: F64) {
+  var spent = @tractor.progress * @leg_seconds() + seconds
+  while spent >= @leg_seconds() {
+    spent -= @leg_seconds()
+    @tractor.leg = @finish_leg()
+    if @is_demonstration and @target() is not none and advice.should_press(@game) { @press() }
+  }
+
+  @tractor.progress = spent / @leg_seconds()
+}
+
+fn Round.leg_seconds(self) -> F64 { @tractor.leg.seconds(@field.pace) }
+
+// Returns the leg that comes next.
+fn Round.finish_leg(edit self) -> Leg {
+  if @game.maze.is_finished() { return :gone }
+  if @tractor.leg == :passing { @sow() }
+  if @game.maze.is_finished() { return :leaving }
+  if not @game.plan.is_empty() { return :passing }
+  @game.add_to_plan(planter.plan_row(@game, @field, @seed))
+  :turning
+}
+
+fn Round.sow(edit self) {
+  were_trapped = @trapped_families()
+  if @game.sow() is some(pair) { @bring_together(pair) }
+  newly_trapped = @trapped_families().filter(number => not were_trapped.has(number))
+  if not newly_trapped.is_empty() { @report(:trapped(newly_trapped)) }
+}
+
+pub fn Round.trapped_families(self) -> List<Int> {
+  List
+    .filled_by(@game.families.size, number => number)
+    .filter(number => @game.families[number].is_trapped)
+}
+
+// The two families run toward each other, and stop side by side.
+fn Round.bring_together(edit self, pair: Reunion) {
+  (start, end) = (@game.families[pair.first].cell(), @game.families[pair.second].cell())
+  var way = way_between(@game.maze, start, end) else panic("reunited families are connected")
+  way.insert(0, start)
+  half = way.size / 2
+  @walkers[pair.first].run_along(way[1..half])
+  @walkers[pair.second].run_along(way[half..way.size - 1].reversed())
+  @report(:reunited(pair, way))
+}
+
+fn Round.report(edit self, take what: Happening) { @news.push(News { what, at: @seconds }) }

@@ -1,0 +1,63 @@
+import ./point { Point, middle_of_slot }
+
+fn play_out(edit round: Round, check: fn(Round)) {
+  while not round.is_over() {
+    round.advance(0.1)
+    expect round.seconds < 400.0
+    check(round)
+  }
+}
+
+test "a press during the turn costs nothing" {
+  var round = Round(:patch, 3)
+  round.press()
+  expect round.game.tokens == 2 and round.news.last()?.what == :out_of_reach
+}
+
+test "a press leaves out the very wall that was marked, and a second press says nothing" {
+  var round = Round(:patch, 3)
+  while round.target() is none { round.advance(0.1) }
+  marked = round.target() else panic("no wall is marked")
+  round.press()
+  round.press()
+  expect round.news.map(news => news.what) == [:opened(marked)]
+  round.advance(1.2)
+  expect round.game.maze.at(marked) == :opening and round.game.openings() == 1
+}
+
+test "a demonstration earns three stars, and doing nothing earns none" {
+  var shown = Round(:patch, 3, is_demonstration: true), idle = Round(:patch, 3)
+  play_out(edit shown, _ => {})
+  play_out(edit idle, _ => {})
+  expect shown.stars() == 3 and idle.stars() == 0
+  expect idle.game.maze.is_finished() and idle.seconds < shown.seconds
+}
+
+test "the tractor never jumps, and is beside the wall that it marks" {
+  var round = Round(:patch, 3, is_demonstration: true)
+  var last = round.tractor.pose(round.game.maze).position
+  while not round.game.maze.is_finished() {
+    round.advance(0.05)
+    now = round.tractor.pose(round.game.maze).position
+    expect now.distance_to(last) < 0.06
+    if round.target() is some(slot) { expect (middle_of_slot(slot).x - now.x).abs() <= 0.75 }
+    last = now
+  }
+}
+
+fn is_in_corn(game: Game, point: Point) -> Bool {
+  for turn, sowing in game.maze.sown {
+    if sowing == :corn and middle_of_slot(game.maze.slot_of(turn)).distance_to(point) < 0.49 {
+      return true
+    }
+  }
+
+  false
+}
+
+test "no family is ever shown in the corn, even between cells" {
+  var round = Round(each(:patch, :hill), each(1..4), is_demonstration: each(true, false))
+  play_out(edit round, now => {
+    for walker in now.walkers { expect not is_in_corn(now.game, walker.position) }
+  })
+}
