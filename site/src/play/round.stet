@@ -31,6 +31,7 @@ pub type Round {
   pub readonly walkers: List<Walker>,
   pub readonly tractor: Tractor = Tractor {},
   pub readonly seconds: F64 = 0.0,
+  pub readonly last_sown_at: F64 = 0.0,
   pub readonly news: List<News> = [],
   // A demonstration makes its own presses.
   is_demonstration: Bool,
@@ -107,6 +108,7 @@ fn Round.finish_leg(edit self) -> Leg {
 }
 
 fn Round.sow(edit self) {
+  @last_sown_at = @seconds
   were_trapped = @trapped_families()
   if @game.sow() is some(pair) { @bring_together(pair) }
   newly_trapped = @trapped_families().filter(number => not were_trapped.has(number))

@@ -1,0 +1,26 @@
+// Paints a round, from the ground up.
+import browser
+import ../play/round { Round }
+import ./brush { Pen }
+import ./corn { Stamps }
+import ./layout { Layout }
+import ./meadow
+
+// A scene keeps what only has to be painted again when the layout changes.
+pub type Scene { pub readonly layout: Layout, backdrop: HTMLCanvasElement, stamps: Stamps }
+
+pub fn Scene.new(layout: Layout) -> Scene {
+  pen = brush.new_sheet(layout.width, layout.height)
+  meadow.draw(pen, layout)
+  Scene { layout, backdrop: pen.canvas, stamps: Stamps(layout.cell_size()) }
+}
+
+pub fn Scene.draw(self, pen: Pen, round: Round) {
+  pen.save()
+  pen.draw_image(@backdrop, 0, 0)
+  brush.measure_in_cells(pen, @layout)
+  corn.draw_paths(pen, round)
+  corn.draw_hedge(pen, @stamps, round)
+  corn.draw_walls(pen, @stamps, round)
+  pen.restore()
+}

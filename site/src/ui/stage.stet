@@ -1,0 +1,46 @@
+// The canvas, and the loop that advances and paints the round.
+import browser
+import ../draw/layout { Layout }
+import ../draw/scene { Scene }
+import ./session
+
+// A stalled page loses time, so that the tractor can't leap past a wall unseen.
+const longest_frame_seconds = 0.25
+
+pub view Stage() {
+  <canvas role="img" aria-label="The corn maze" on.mount={await animate(element)}></canvas>
+}
+
+fn animate(canvas: HTMLCanvasElement) {
+  pen = canvas.get_context("2d") else return
+  var scene = fit(canvas)
+  var last_frame = await Window.next_frame()
+  loop {
+    if scene.layout != layout_of(canvas) { scene = fit(canvas) }
+    scene.draw(pen, session.round)
+    now = await Window.next_frame()
+    session.advance(min((now - last_frame) / 1000.0, longest_frame_seconds))
+    last_frame = now
+  }
+}
+
+fn fit(canvas: HTMLCanvasElement) -> Scene {
+  layout = layout_of(canvas)
+  canvas.width = layout.width
+  canvas.height = layout.height
+  Scene(layout)
+}
+
+fn layout_of(canvas: HTMLCanvasElement) -> Layout {
+  Layout {
+    columns: session.round.field.columns,
+    rows: session.round.field.rows,
+    width: in_device_pixels(canvas.client_width),
+    height: in_device_pixels(canvas.client_height),
+  }
+}
+
+// A canvas that's squeezed to nothing couldn't be drawn on.
+fn in_device_pixels(length: Int) -> F64 {
+  (F64(max(length, 100)) * window.device_pixel_ratio).round()
+}
