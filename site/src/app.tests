@@ -1,9 +1,15 @@
-import test_tabs { css, open_tab, wait }
+import test_tabs { open_tab, wait }
+import ./looking { Easel }
+import ./play/round { Round }
+import ./rules/sketches { sketch_of }
 
 with test_tabs
 
-test "the page paints a field" {
+test "the first screen shows a maze that's being planted" {
   tab = open_tab("/")
   wait(100ms)
-  expect tab.color_at(css("canvas"), 400.0, 400.0).a == 255
+  var shown = Round(:hollow, 2, is_demonstration: true)
+  shown.advance(36.0)
+  easel = Easel(tab, :hollow)
+  for row in 0..5 { expect easel.row(row) == sketch_of(shown.game, row) }
 }

@@ -64,3 +64,20 @@ pub fn path(pen: Pen, color: Str, width: F64, points: [Point]) {
   for point in points { pen.line_to(point.x, point.y) }
   pen.stroke()
 }
+
+// Browsers won't set type that's a fraction of a pixel high, so it's set large and scaled down.
+pub fn label(pen: Pen, color: Str, text: Str, middle: Point, height: F64, outline: Str? = none) {
+  at(pen, middle, () => {
+    pen.scale(height / 100.0, -height / 100.0)
+    pen.font = "bold 100px system-ui, sans-serif"
+    pen.text_align = :center
+    if outline is some(edge) {
+      pen.stroke_style = edge
+      pen.line_width = 22
+      pen.stroke_text(text, 0, 36)
+    }
+
+    pen.fill_style = color
+    pen.fill_text(text, 0, 36)
+  })
+}

@@ -4,7 +4,9 @@ import ../play/round { Round }
 import ./brush { Pen }
 import ./corn { Stamps }
 import ./layout { Layout }
+import ./machine
 import ./meadow
+import ./people
 
 // A scene keeps what only has to be painted again when the layout changes.
 pub type Scene { pub readonly layout: Layout, backdrop: HTMLCanvasElement, stamps: Stamps }
@@ -20,7 +22,14 @@ pub fn Scene.draw(self, pen: Pen, round: Round) {
   pen.draw_image(@backdrop, 0, 0)
   brush.measure_in_cells(pen, @layout)
   corn.draw_paths(pen, round)
+  people.draw_blankets(pen, round)
   corn.draw_hedge(pen, @stamps, round)
   corn.draw_walls(pen, @stamps, round)
+  machine.draw_openings(pen, round)
+  machine.draw_plan(pen, round)
+  people.draw_gates(pen, round)
+  if round.game.maze.is_finished() { people.draw_routes(pen, round) }
+  machine.draw_tractor(pen, round)
+  people.draw_families(pen, round)
   pen.restore()
 }

@@ -34,3 +34,16 @@ pub fn plan_sketch(edit game: Game, sketch: Str) {
 pub fn sow_the_plan(edit game: Game) {
   while not game.plan.is_empty() { _ = game.sow() }
 }
+
+// Sketches a row that's sown or planned, with "." wherever there's no corn.
+pub fn sketch_of(game: Game, row: Int) -> Text {
+  width = game.maze.slots_per_row()
+  driven =
+    (game.maze.sown + game.plan)[row * width..(row + 1) * width].map(sowing => sowing == :corn)
+  var sketch = ""
+  for place, is_wall in if runs_rightward(row) { driven } else { driven.reversed() } {
+    sketch.add(if not is_wall { "." } else if place % 2 == 0 { "-" } else { "|" })
+  }
+
+  sketch
+}
