@@ -2,6 +2,119 @@
 
 @palette { color: #b8401f; gray: warm }
 
-main { height: 100dvh }
+:root {
+  --paper: #fff6dc;
+  --straw: #f4e4b6;
+  --edge: #dfc98f;
+  --ink: #3a2616;
+  --faded-ink: #735a3e;
+  --leaf: #2f6524;
+  --gold: #ffc933;
+  --dark-gold: #b07c12;
+  --radius: 12px;
+  --font-heading: "Iowan Old Style", Georgia, "DejaVu Serif", serif;
+}
 
-canvas { display: block; width: 100%; height: 100% }
+/* The frame */
+
+main {
+  display: grid;
+  grid-template: minmax(0, 1fr) / 24rem minmax(0, 1fr);
+  height: 100dvh;
+  background: #a7b559;
+  color: var(--ink);
+}
+
+canvas { display: block; width: 100%; height: 100%; touch-action: manipulation }
+
+.panel {
+  z-index: 1;
+  display: flex;
+  flex-direction: column;
+  gap: 1.1rem;
+  padding: 1.5rem;
+  overflow-y: auto;
+  background: var(--paper);
+  box-shadow: 0 0 1.5rem rgb(45 30 10 / 0.35);
+}
+
+.panel > * { flex: none; margin: 0 }
+.panel ul { padding: 0; list-style: none }
+.panel li { margin: 0 }
+.panel header { display: flex; justify-content: space-between; align-items: start }
+
+h1 { color: var(--leaf); font-size: 1.7rem; font-weight: 700; line-height: 1.05 }
+.phase-choosing h1 { font-size: 2.9rem }
+hgroup p { margin-top: 0.4rem; color: var(--faded-ink); font-size: 1rem }
+
+button { touch-action: manipulation; user-select: none }
+button:not(.primary, .plain, .skip) { border-color: var(--edge); color: var(--ink) }
+button.big { min-height: 3.4rem; font-size: 1.15rem; font-weight: 700 }
+
+.token {
+  width: 1.6rem;
+  aspect-ratio: 1;
+  border: 2px solid var(--dark-gold);
+  border-radius: 50%;
+  background: radial-gradient(circle, #ffe488 42%, #e3a91c 46%, var(--gold) 56%);
+}
+
+/* The menu */
+
+.primer { display: grid; gap: 0.5rem }
+.primer li { display: grid; grid-template-columns: 2.2rem 1fr; gap: 0.7rem; align-items: center }
+.primer .token { justify-self: center; width: 1.3rem }
+
+.strip {
+  height: 0.65rem;
+  border: 1.5px solid var(--ink);
+  border-radius: 1rem;
+  background: radial-gradient(circle, #3f7a2a 1.5px, transparent 2px) 0 0 / 25% 100% #b5dd7c;
+}
+
+.strip.gold { background-color: var(--gold) }
+
+.fields { display: grid; gap: 0.3rem }
+
+.fields button {
+  display: flex;
+  justify-content: start;
+  align-items: baseline;
+  gap: 0.6rem;
+  width: 100%;
+  padding: 0.5rem 0.8rem;
+  border-radius: 10px;
+  background: var(--straw);
+}
+
+.fields button:hover { background: var(--edge) }
+.fields small { color: var(--faded-ink) }
+
+/* A round */
+
+.purse {
+  display: flex;
+  align-items: center;
+  gap: 0.25rem;
+  height: 3.2rem;
+  padding: 0 1rem;
+  border-radius: var(--radius);
+  background: var(--ink);
+  color: var(--paper);
+}
+
+.purse strong { margin-right: auto; padding-right: 0.4rem; font-size: 1.15rem; white-space: nowrap }
+
+@media (prefers-reduced-motion: no-preference) {
+  .purse .token { animation: drop-in 0.5s ease-out }
+}
+
+@keyframes drop-in { from { scale: 2.2; opacity: 0 } }
+
+.panel .controls { display: grid; grid-template-columns: 1fr 1fr; gap: 0.5rem; margin-top: auto }
+.controls button { min-height: 2.7rem }
+.controls .big { grid-column: 1 / -1; min-height: 3.8rem }
+.controls .hurry { grid-column: 1 / -1; touch-action: none }
+
+.skip { border: 2px solid var(--dark-gold); background: var(--straw); color: var(--ink) }
+.skip.ready { background: var(--gold) }

@@ -1,7 +1,22 @@
+// Ahead of the Corn: a panel, and beside it the field.
+import ./ui/dashboard { Dashboard }
+import ./ui/keys
+import ./ui/menu { Menu }
+import ./ui/session
 import ./ui/stage { Stage }
 
 view Page() {
-  <main class="light">
+  <main
+    class="light phase-{session.phase.name}"
+    on.keydown={keys.key_down(event)}
+    on.keyup={keys.key_up(event)}
+  >
+    <section class="panel">
+      match session.phase {
+        :choosing => <Menu/>
+        else => <Dashboard/>
+      }
+    </section>
     <Stage/>
   </main>
 }

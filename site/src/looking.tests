@@ -1,5 +1,5 @@
 // Helpers with which page tests read the canvas back.
-import test_tabs { BrowserTab, TestColor, css }
+import test_tabs { BrowserTab, TestColor, css, open_tab }
 import ./draw/layout { Layout }
 import ./play/point { Point }
 import ./rules/fields { Field }
@@ -24,14 +24,33 @@ pub fn Easel.color(self, point: Point) -> TestColor {
   @tab.color_at(css("canvas"), x, y)
 }
 
+fn Easel.is_green(self, point: Point) -> Bool {
+  color = @color(point)
+  color.g > color.r + 10 and color.g > color.b + 30
+}
+
 // Sketches a row from left to right, with "-" or "|" for a green wall and "." for none.
 pub fn Easel.row(self, row: Int) -> Text {
   var sketch = ""
   for place in 0..2 * @layout.columns - 1 {
-    (mark, y) = if place % 2 == 0 { ("-", 1.0) } else { ("|", 0.5) }
-    color = @color(Point { x: 0.5 + F64(place) / 2.0, y: F64(row) + y })
-    sketch.add(if color.g > color.r + 10 and color.g > color.b + 30 { mark } else { "." })
+    (mark, y, along) = if place % 2 == 0 { ("-", 1.0, (1.0, 0.0)) } else { ("|", 0.5, (0.0, 1.0)) }
+    middle = Point { x: 0.5 + F64(place) / 2.0, y: F64(row) + y }
+
+    // A passing balloon can hide one point of a wall, but not all three.
+    is_wall =
+      [0.0, -0.2, 0.2].any(step => @is_green(middle.shifted(step * along.0, step * along.1)))
+    sketch.add(if is_wall { mark } else { "." })
   }
 
   sketch
 }
+
+// Starts a field, at a low frame rate so that a whole round is quick to play.
+pub fn open_field(field: Field) -> BrowserTab {
+  tab = open_tab("/")
+  tab.set_frame_rate(5)
+  tab.click(css(".fields button", showing: field.title))
+  tab
+}
+
+pub fn purse(tab: BrowserTab) -> Text { tab.texts(css(".purse")).join("") }

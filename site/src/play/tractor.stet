@@ -5,20 +5,23 @@ import ../rules/maze { Maze, runs_rightward }
 import ./point { Point, middle_of_slot }
 
 const lane = 1.68
+const starting_seconds = 5.0
 const turn_seconds = 2.6
 const leaving_seconds = 3.0
 
 // A drive is made of legs: a turn onto each row, a pass over each of its slots, and the way home.
-pub type Leg = turning | passing | leaving | gone
+// The first turn is slower, to let the families in and the player look.
+pub type Leg = starting | turning | passing | leaving | gone
 
 // Progress goes from 0 to 1 over a leg.
-pub data Tractor { leg: Leg = :turning, progress: F64 = 0.0 }
+pub data Tractor { leg: Leg = :starting, progress: F64 = 0.0 }
 
 // The heading is in radians, counterclockwise from due right.
 pub data Pose { position: Point, heading: F64 }
 
 pub fn Leg.seconds(self, pace: F64) -> F64 {
   match self {
+    :starting => starting_seconds
     :turning => turn_seconds
     :passing => pace
     :leaving | :gone => leaving_seconds
@@ -29,7 +32,7 @@ pub fn Tractor.pose(self, maze: Maze) -> Pose {
   turn = maze.sown.size
   match @leg {
     :passing => passing(maze, turn, @progress)
-    :turning => turning_onto(maze, turn, @progress)
+    :starting | :turning => turning_onto(maze, turn, @progress)
     :leaving => passing(maze, turn - 1, 1.0 + 6.0 * @progress + 30.0 * @progress * @progress)
     :gone => passing(maze, turn - 1, 1000.0)
   }

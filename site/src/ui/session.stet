@@ -1,8 +1,15 @@
 // The state of the page, and everything that the player can do to it.
 import ../play/round { Round }
 import ../rules/fields { Field }
+import ../rules/rehearsal
 
+const hurried_speed = 3.5
+
+pub type Phase = choosing | playing | paused | over
+
+pub var phase = Phase.choosing
 pub var round = demonstration()
+pub var is_hurrying = false
 
 // It starts part of the way in, so that the first screen has a maze to show.
 fn demonstration() -> Round {
@@ -11,7 +18,56 @@ fn demonstration() -> Round {
   shown
 }
 
+pub fn start(field: Field) {
+  begin(field, field.seed else rehearsal.fair_seed(field, Random.below(1_000_000)))
+}
+
+pub fn start_over() { begin(@round.field, @round.seed) }
+
+fn begin(field: Field, seed: Int) {
+  @round = Round(field, seed)
+  @phase = :playing
+  @is_hurrying = false
+}
+
+pub fn leave() {
+  @round = demonstration()
+  @phase = :choosing
+}
+
+pub fn press() {
+  if @phase == :playing { @round.press() }
+}
+
+pub fn hurry(is_held: Bool) { @is_hurrying = is_held and @phase == :playing }
+
+pub fn pause() {
+  if @phase == :playing { @phase = :paused }
+  @is_hurrying = false
+}
+
+pub fn resume() {
+  if @phase == :paused { @phase = :playing }
+}
+
 pub fn advance(seconds: F64) {
-  @round.advance(seconds)
-  if @round.is_over() { @round = demonstration() }
+  match @phase {
+    :choosing => {
+      @round.advance(seconds)
+      if @round.is_over() { @round = demonstration() }
+    }
+    :playing => {
+      @round.advance(seconds * if @is_hurrying { hurried_speed } else { 1.0 })
+      if @round.is_over() { @phase = :over }
+    }
+    :paused => {}
+    :over => @round.advance(seconds)
+  }
+}
+
+task pause_when_unwatched {
+  loop {
+    await Window.wait_for(["blur", "visibilitychange"])
+    pause()
+  }
 }

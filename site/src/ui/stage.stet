@@ -8,7 +8,12 @@ import ./session
 const longest_frame_seconds = 0.25
 
 pub view Stage() {
-  <canvas role="img" aria-label="The corn maze" on.mount={await animate(element)}></canvas>
+  <canvas
+    role="img"
+    aria-label="The corn maze"
+    on.pointerdown={if event.button == 0 { session.press() }}
+    on.mount={await animate(element)}
+  ></canvas>
 }
 
 fn animate(canvas: HTMLCanvasElement) {

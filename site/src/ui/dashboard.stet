@@ -1,0 +1,62 @@
+// What's beside the field during a round.
+import icons { Icon }
+import widgets/shortcuts { KeyCaps }
+import ./session
+
+pub view Dashboard() {
+  live field = session.round.field
+  live row = min(session.round.game.maze.finished_rows() + 1, @field.rows)
+
+  <header>
+    <hgroup>
+      <h1>{@field.title}</h1>
+      <p class="progress">"Row {@row} of {@field.rows}"</p>
+    </hgroup>
+    if session.phase == :playing {
+      <button class="icon" aria-label="Pause" aria-keyshortcuts="P" on.click={session.pause()}>
+        <Icon name={icons.pause}/>
+      </button>
+    }
+  </header>
+  <Purse tokens={session.round.game.tokens}/>
+  <div class="controls">
+    if session.phase == :paused { <PauseMenu/> } else { <Pedals/> }
+  </div>
+}
+
+view Purse(tokens: Int) {
+  <div class="purse">
+    <strong>{tokens.with_noun("token", "tokens")}</strong>
+    for i in 0..tokens key i { <span class="token"></span> }
+  </div>
+}
+
+// Timing matters, so a pointer acts as it goes down. A click that has no count is a keyboard's.
+view Pedals() {
+  <button
+    class="skip big"
+    class.ready={session.round.target() is not none and session.round.game.tokens > 0}
+    aria-label="Skip the wall"
+    on.pointerdown={if event.button == 0 { session.press() }}
+    on.click={if event.click_count == 0 { session.press() }}
+  >
+    "Skip the wall" <KeyCaps keys="space"/>
+  </button>
+  <button
+    class="hurry"
+    aria-label="Hold to hurry"
+    aria-pressed={session.is_hurrying}
+    on.pointerdown={session.hurry(true)}
+    on.pointerup={session.hurry(false)}
+    on.pointerleave={session.hurry(false)}
+    on.pointercancel={session.hurry(false)}
+  >
+    "Hold to hurry" <KeyCaps keys="f"/>
+  </button>
+}
+
+view PauseMenu() {
+  <button class="primary big" autofocus on.click={session.resume()}>"Resume"</button>
+  <button on.click={session.start_over()}>"Start over"</button>
+  <button on.click={session.leave()}>"All fields"</button>
+}

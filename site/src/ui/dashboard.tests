@@ -1,0 +1,93 @@
+// In Pumpkin Patch, the tractor starts on row 2 after 5 seconds, and passes a slot every 0.56.
+// At 7 seconds it's at slot 3, which is the wall between the Abaras and the Brennans.
+import test_tabs { css, wait }
+import ../looking { Easel, open_field, purse }
+
+with test_tabs
+
+test "the tractor sows just what it showed" {
+  tab = open_field(:patch)
+  wait(1s)
+  expect Easel(tab, :patch).row(2) == ".|-|..-|-.-|." and tab.is_visible("Row 3 of 9")
+  wait(12s)
+  expect Easel(tab, :patch).row(2) == ".|-|..-|-.-|." and tab.is_visible("Row 4 of 9")
+}
+
+test "each way of pressing skips one wall for one token, and a reunion earns two" {
+  tab = open_field(:patch)
+  wait(7s)
+  expect purse(tab) == "2 tokens"
+  match each(0..4) {
+    0 => tab.press("space")
+    1 => tab.click("Skip the wall")
+    2 => tab.press_in("Skip the wall", "enter")
+    else => tab.tap(css("canvas"))
+  }
+
+  expect purse(tab) == "1 token"
+  wait(1s)
+  expect purse(tab) == "3 tokens" and tab.count(css(".purse .token")) == 3
+  expect Easel(tab, :patch).row(2).starts_with(".|-...")
+}
+
+test "a double press or a held key spends only one token" {
+  tab = open_field(:patch)
+  wait(5.8s)
+  tab.press("space")
+  tab.key_down("space")
+  wait(600ms)
+  tab.key_repeat("space")
+  expect tab.count(css(".skip.ready")) == 1 and purse(tab) == "1 token"
+}
+
+test "a pause stops the tractor, and takes no presses" {
+  tab = open_field(:patch)
+  wait(7s)
+  tab.press("p")
+  tab.click(css("canvas"))
+  wait(10s)
+  expect purse(tab) == "2 tokens" and tab.is_visible("Row 3 of 9")
+  tab.press_in("Resume", "space")
+  expect tab.is_visible("Pause") and purse(tab) == "2 tokens"
+  tab.press("space")
+  expect purse(tab) == "1 token"
+}
+
+test "hurrying lasts only while it's held" {
+  tab = open_field(:patch)
+  if each(true, false) {
+    tab.key_down("f")
+    wait(4s)
+    tab.key_up("f")
+  } else {
+    tab.finger_down("Hold to hurry", 20.0, 20.0)
+    wait(4s)
+    tab.cancel_touch()
+  }
+
+  expect tab.is_visible("Row 4 of 9")
+  wait(6s)
+  expect tab.is_visible("Row 4 of 9")
+}
+
+test "leaving the tab pauses the round, and lets go of a held key" {
+  tab = open_field(:patch)
+  tab.key_down("f")
+  tab.hide()
+  tab.show()
+  tab.click("Resume")
+  wait(6s)
+  expect tab.is_visible("Row 3 of 9")
+}
+
+test "a paused round can be started over, or left" {
+  tab = open_field(:patch)
+  wait(7s)
+  tab.press("space")
+  tab.click("Pause")
+  tab.click("Start over")
+  expect purse(tab) == "2 tokens"
+  tab.press("p")
+  tab.click("All fields")
+  expect tab.is_visible("Ahead of the Corn")
+}

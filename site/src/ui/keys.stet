@@ -1,0 +1,40 @@
+// The keyboard.
+import widgets/shortcuts { Command }
+import ./session
+
+type Order = press | hurry | pause | resume
+
+const while_playing: List<Command<Order>> = [
+  Command { id: Order.press, label: "Skip the gold wall", keys: "space" },
+  Command { id: Order.hurry, label: "Hold to hurry", keys: "f" },
+  Command { id: Order.pause, label: "Pause", keys: "p" },
+]
+
+const while_paused: List<Command<Order>> = [
+  Command { id: Order.resume, label: "Resume", keys: "p" },
+]
+
+var listener = shortcuts.Listener()
+
+pub fn key_down(event: KeyEvent) {
+  // A held Enter would click the focused button again and again, and spend every token.
+  if event.repeat and event.key == "Enter" { event.prevent_default() }
+  commands = match session.phase {
+    :playing => while_playing
+    :paused => while_paused
+    else => return
+  }
+
+  order = @listener.press(event, commands) else return
+  if event.repeat { return }
+  match order {
+    :press => session.press()
+    :hurry => session.hurry(true)
+    :pause => session.pause()
+    :resume => session.resume()
+  }
+}
+
+pub fn key_up(event: KeyEvent) {
+  if event.key.lower_ascii() == "f" or event.code == "KeyF" { session.hurry(false) }
+}
