@@ -3,6 +3,7 @@ import browser
 import ../play/round { Round }
 import ./brush { Pen }
 import ./corn { Stamps }
+import ./hints
 import ./layout { Layout }
 import ./machine
 import ./meadow
@@ -22,6 +23,7 @@ pub fn Scene.draw(self, pen: Pen, round: Round) {
   pen.draw_image(@backdrop, 0, 0)
   brush.measure_in_cells(pen, @layout)
   corn.draw_paths(pen, round)
+  hints.draw_reaches(pen, round)
   people.draw_blankets(pen, round)
   corn.draw_hedge(pen, @stamps, round)
   corn.draw_walls(pen, @stamps, round)
@@ -31,5 +33,7 @@ pub fn Scene.draw(self, pen: Pen, round: Round) {
   if round.game.maze.is_finished() { people.draw_routes(pen, round) }
   machine.draw_tractor(pen, round)
   people.draw_families(pen, round)
+  hints.draw_warnings(pen, round)
+  hints.draw_lesson(pen, round)
   pen.restore()
 }

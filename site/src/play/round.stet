@@ -7,6 +7,8 @@ import ../rules/game { Game, Reunion }
 import ../rules/maze { Cell, Slot }
 import ../rules/passages { way_between }
 import ../rules/planter
+import ./coach { Lesson }
+import ./outlook { Outlook, survey }
 import ./tractor { Leg, Tractor }
 import ./walkers { Walker }
 
@@ -29,10 +31,14 @@ pub type Round {
   pub readonly seed: Int,
   pub readonly game: Game,
   pub readonly walkers: List<Walker>,
+  pub readonly outlooks: List<Outlook>,
   pub readonly tractor: Tractor = Tractor {},
   pub readonly seconds: F64 = 0.0,
   pub readonly last_sown_at: F64 = 0.0,
   pub readonly news: List<News> = [],
+  // While there's a lesson, the tractor waits beside its wall for a press.
+  pub readonly lesson: Lesson? = none,
+  taught: List<Lesson> = [],
   // A demonstration makes its own presses.
   is_demonstration: Bool,
   rng: Rng,
@@ -42,7 +48,15 @@ pub fn Round.new(field: Field, seed: Int, is_demonstration: Bool = false) -> Rou
   var game = planter.start_game(field, seed)
   game.add_to_plan(planter.plan_row(game, field, seed))
   walkers = List.filled_by(field.families, number => Walker(number, game.families[number].gate()))
-  Round { field, seed, game, walkers, is_demonstration, rng: random.new(seed) }
+  Round {
+    field,
+    seed,
+    game,
+    walkers,
+    outlooks: survey(game),
+    is_demonstration,
+    rng: random.new(seed),
+  }
 }
 
 pub fn Round.is_over(self) -> Bool {
@@ -57,6 +71,11 @@ pub fn Round.stars(self) -> Int {
   if @game.group_count() == 1 { 3 } else { 2 }
 }
 
+// Whether the player is told that the plan would seal this family in.
+pub fn Round.warns_of(self, number: Int) -> Bool {
+  @field.help is :coach | :warnings and @outlooks[number].is_threatened
+}
+
 pub fn Round.slot_in_plan(self, at: Size) -> Slot { @game.maze.slot_of(@game.maze.sown.size + at) }
 
 // The wall that a press would leave out. The tractor can't reach any while it's turning.
@@ -68,6 +87,8 @@ pub fn Round.target(self) -> Slot? {
 pub fn Round.press(edit self) {
   if @target() is some(slot) {
     @report(if @game.press() { :opened(slot) } else { :out_of_tokens })
+    @outlooks = survey(@game)
+    if @lesson.take() is some(learned) { @taught.push(learned) }
   } else if not @game.maze.is_finished() and not @game.plan.has(:opening) {
     @report(:out_of_reach)
   }
@@ -86,13 +107,24 @@ pub fn Round.advance(edit self, seconds: F64) {
 
 fn Round.drive(edit self, seconds: F64) {
   var spent = @tractor.progress * @leg_seconds() + seconds
-  while spent >= @leg_seconds() {
+  while @lesson is none and spent >= @leg_seconds() {
     spent -= @leg_seconds()
     @tractor.leg = @finish_leg()
-    if @is_demonstration and @target() is not none and advice.should_press(@game) { @press() }
+    @outlooks = survey(@game)
+    if @target() is not none { @consider_wall() }
   }
 
-  @tractor.progress = spent / @leg_seconds()
+  @tractor.progress = min(spent / @leg_seconds(), if @lesson is none { 1.0 } else { 0.5 })
+}
+
+fn Round.consider_wall(edit self) {
+  if @is_demonstration {
+    if advice.should_press(@game) { @press() }
+  } else if @field.help == :coach
+      and coach.lesson_at(@game) is some(next)
+      and not @taught.has(next) {
+    @lesson = next
+  }
 }
 
 fn Round.leg_seconds(self) -> F64 { @tractor.leg.seconds(@field.pace) }

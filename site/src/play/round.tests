@@ -61,3 +61,24 @@ test "no family is ever shown in the corn, even between cells" {
     for walker in now.walkers { expect not is_in_corn(now.game, walker.position) }
   })
 }
+
+test "the coach waits for a rescue and then for a reunion, and after that for nothing" {
+  var round = Round(:furrow, 1)
+  for lesson in [Lesson.rescue, Lesson.reunion] {
+    round.advance(100.0)
+    expect round.lesson == lesson and round.game.free_count() == 3
+    round.press()
+  }
+
+  round.advance(1.0)
+  expect round.game.reunions == 1 and round.game.free_count() == 3
+  play_out(edit round, now => { expect now.lesson is none })
+}
+
+test "the outlook that a round keeps is never out of date" {
+  var round = Round(:patch, 3, is_demonstration: each(true, false))
+  play_out(edit round, now => {
+    expect now.outlooks.map(outlook => outlook.is_threatened) == advice.threatened(now.game)
+    expect now.outlooks.map(outlook => outlook.leader) == now.game.leaders()
+  })
+}

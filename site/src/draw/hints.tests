@@ -1,0 +1,33 @@
+import test_tabs { TestColor, wait }
+import ../looking { Easel, open_field }
+
+with test_tabs
+
+const straw = TestColor { r: 240, g: 219, b: 164, a: 255 }
+
+test "each group's passages have its color, until a reunion joins them or corn seals them" {
+  tab = open_field(:patch)
+  wait(200ms)
+  easel = Easel(tab, :patch)
+  (nobodys, abaras, brennans) =
+    (Point { x: 0.5, y: 0.5 }, Point { x: 1.5, y: 0.25 }, Point { x: 3.5, y: 0.5 })
+  (reddish, bluish) = (easel.color(abaras), easel.color(brennans))
+  expect easel.color(nobodys) == straw
+  expect reddish.r > reddish.g + 50 and bluish.b > bluish.r
+
+  wait(6.8s)
+  is_pressed = each(true, false)
+  if is_pressed { tab.press("space") }
+  wait(4s)
+  if is_pressed {
+    expect easel.color(brennans) == reddish
+  } else {
+    expect easel.color(brennans) == bluish and easel.color(abaras).r < 150
+  }
+}
+
+test "the later fields have no colors" {
+  tab = open_field(:hill)
+  wait(200ms)
+  expect Easel(tab, :hill).color(Point { x: 1.5, y: 0.5 }) == straw
+}
