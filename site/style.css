@@ -118,3 +118,39 @@ button.big { min-height: 3.4rem; font-size: 1.15rem; font-weight: 700 }
 
 .skip { border: 2px solid var(--dark-gold); background: var(--straw); color: var(--ink) }
 .skip.ready { background: var(--gold) }
+
+.tone-calm { --tone: var(--straw); --tone-text: var(--ink) }
+.tone-good { --tone: #d5e9b3; --tone-text: #234d1a }
+.tone-urgent { --tone: var(--gold); --tone-text: var(--ink) }
+.tone-bad { --tone: #4a4066; --tone-text: white }
+
+.remark {
+  align-content: center;
+  min-height: 5.6rem;
+  padding: 0.5rem 1rem;
+  border-radius: var(--radius);
+  background: var(--tone);
+  color: var(--tone-text);
+  font-size: 1.05rem;
+  line-height: 1.35;
+}
+
+.roster { display: grid; gap: 0.4rem }
+.roster li { display: flex; align-items: center; gap: 0.6rem }
+
+.roster small {
+  margin-left: auto;
+  padding: 0.1rem 0.6rem;
+  border-radius: 1rem;
+  background: var(--tone);
+  color: var(--tone-text);
+}
+
+.balloon {
+  width: 1.6rem;
+  border-radius: 50% 50% 50% 50% / 45% 45% 55% 55%;
+  color: white;
+  font-weight: 700;
+  line-height: 1.8rem;
+  text-align: center;
+}

@@ -147,10 +147,12 @@ fn Round.sow(edit self) {
   if not newly_trapped.is_empty() { @report(:trapped(newly_trapped)) }
 }
 
-pub fn Round.trapped_families(self) -> List<Int> {
-  List
-    .filled_by(@game.families.size, number => number)
-    .filter(number => @game.families[number].is_trapped)
+fn Round.trapped_families(self) -> List<Int> {
+  @families_where(number => @game.families[number].is_trapped)
+}
+
+pub fn Round.families_where(self, is_wanted: fn(Int) -> Bool) -> List<Int> {
+  List.filled_by(@game.families.size, number => number).filter(is_wanted)
 }
 
 // The two families run toward each other, and stop side by side.

@@ -1,11 +1,14 @@
 // What's beside the field during a round.
 import icons { Icon }
 import widgets/shortcuts { KeyCaps }
+import ../play/narration
+import ./roster { Roster }
 import ./session
 
 pub view Dashboard() {
   live field = session.round.field
   live row = min(session.round.game.maze.finished_rows() + 1, @field.rows)
+  live remark = narration.commentary(session.round)
 
   <header>
     <hgroup>
@@ -19,6 +22,8 @@ pub view Dashboard() {
     }
   </header>
   <Purse tokens={session.round.game.tokens}/>
+  <p role="status" class="remark tone-{@remark.tone.name}">{@remark.text}</p>
+  <Roster/>
   <div class="controls">
     if session.phase == :paused { <PauseMenu/> } else { <Pedals/> }
   </div>

@@ -1,0 +1,51 @@
+import test_tabs { BrowserTab, css, wait }
+import ../looking { open_field, purse }
+
+with test_tabs
+
+fn standings(tab: BrowserTab) -> List<Text> { tab.texts(css(".roster small")) }
+
+fn remark(tab: BrowserTab) -> Text { tab.texts(css(".remark")).join("") }
+
+test "a family is warned of, and is called trapped only once the last wall is sown" {
+  tab = open_field(:patch)
+  wait(7s)
+  expect standings(tab) == ["In danger", "Alone", "At the gate", "At the gate"]
+  expect remark(tab) == "This row would seal in the Abaras!"
+  wait(600ms)
+  expect standings(tab) == ["Trapped", "Alone", "At the gate", "At the gate"]
+  expect remark(tab) == "The Abaras are trapped."
+}
+
+test "a reunion is announced, and puts the families in one group" {
+  tab = open_field(:patch)
+  wait(7s)
+  tab.press("space")
+  wait(1s)
+  expect standings(tab) == ["Group of 2", "Group of 2", "At the gate", "At the gate"]
+  expect remark(tab) == "The Abaras and Brennans are reunited. You earn 2 tokens!"
+}
+
+test "a press that's too early, or has no token, is explained and costs nothing" {
+  tab = open_field(:patch)
+  tab.press("space")
+  expect remark(tab) == "Wait until a wall turns gold." and purse(tab) == "2 tokens"
+  for pause in [5.8s, 700ms, 500ms] {
+    wait(pause)
+    tab.press("space")
+  }
+
+  expect remark(tab) == "You have no tokens left." and purse(tab) == "0 tokens"
+}
+
+test "the first field waits for a newcomer to press" {
+  tab = open_field(:furrow)
+  wait(20s)
+  expect remark(tab).starts_with("The gold wall would seal") and tab.is_visible("Row 3 of 7")
+  tab.press("space")
+  wait(20s)
+  expect remark(tab).starts_with("The gold wall keeps two groups apart") and purse(tab) == "1 token"
+  tab.press("space")
+  wait(1s)
+  expect purse(tab) == "2 tokens"
+}
