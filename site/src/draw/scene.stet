@@ -3,6 +3,7 @@ import browser
 import ../play/round { Round }
 import ./brush { Pen }
 import ./corn { Stamps }
+import ./flourishes
 import ./hints
 import ./layout { Layout }
 import ./machine
@@ -24,6 +25,7 @@ pub fn Scene.draw(self, pen: Pen, round: Round) {
   brush.measure_in_cells(pen, @layout)
   corn.draw_paths(pen, round)
   hints.draw_reaches(pen, round)
+  flourishes.draw_on_ground(pen, round)
   people.draw_blankets(pen, round)
   corn.draw_hedge(pen, @stamps, round)
   corn.draw_walls(pen, @stamps, round)
@@ -35,5 +37,6 @@ pub fn Scene.draw(self, pen: Pen, round: Round) {
   people.draw_families(pen, round)
   hints.draw_warnings(pen, round)
   hints.draw_lesson(pen, round)
+  flourishes.draw_in_air(pen, round)
   pen.restore()
 }
