@@ -48,7 +48,9 @@ h1 { color: var(--leaf); font-size: 1.7rem; font-weight: 700; line-height: 1.05 
 hgroup p { margin-top: 0.4rem; color: var(--faded-ink); font-size: 1rem }
 
 button { touch-action: manipulation; user-select: none }
-button:not(.primary, .plain, .skip) { border-color: var(--edge); color: var(--ink) }
+button:not(.primary, .skip) { background: var(--straw); color: var(--ink) }
+button:not(.primary, .skip):is(:hover, [aria-pressed="true"]) { background: var(--edge) }
+button kbd { border-color: rgb(58 38 22 / 0.3); color: inherit; font-size: 0.75rem }
 button.big { min-height: 3.4rem; font-size: 1.15rem; font-weight: 700 }
 
 .token {
@@ -84,10 +86,8 @@ button.big { min-height: 3.4rem; font-size: 1.15rem; font-weight: 700 }
   width: 100%;
   padding: 0.5rem 0.8rem;
   border-radius: 10px;
-  background: var(--straw);
 }
 
-.fields button:hover { background: var(--edge) }
 .fields small { color: var(--faded-ink) }
 
 /* A round */
@@ -111,10 +111,10 @@ button.big { min-height: 3.4rem; font-size: 1.15rem; font-weight: 700 }
 
 @keyframes drop-in { from { scale: 2.2; opacity: 0 } }
 
-.panel .controls { display: grid; grid-template-columns: 1fr 1fr; gap: 0.5rem; margin-top: auto }
-.controls button { min-height: 2.7rem }
-.controls .big { grid-column: 1 / -1; min-height: 3.8rem }
-.controls .hurry { grid-column: 1 / -1; touch-action: none }
+.panel .controls { display: flex; flex-wrap: wrap; gap: 0.5rem; margin-top: auto }
+.controls button { flex: 1 1 auto; min-height: 2.7rem }
+.controls .big { flex-basis: 100%; min-height: 3.8rem }
+.controls .hurry { touch-action: none }
 
 .skip { border: 2px solid var(--dark-gold); background: var(--straw); color: var(--ink) }
 .skip.ready { background: var(--gold) }
@@ -154,3 +154,21 @@ button.big { min-height: 3.4rem; font-size: 1.15rem; font-weight: 700 }
   line-height: 1.8rem;
   text-align: center;
 }
+
+/* Results */
+
+.rating { display: flex; align-self: center; margin-left: auto }
+.star svg { display: block; width: 1.15rem; height: 1.15rem; color: #bfa66c }
+.star.earned svg { color: var(--dark-gold); fill: var(--gold) }
+
+.goals {
+  display: flex;
+  justify-content: space-around;
+  padding: 0.9rem 0.5rem;
+  border-radius: var(--radius);
+  background: var(--ink);
+}
+
+.goals div { display: grid; justify-items: center; gap: 0.3rem }
+.goals .star svg { width: 2.6rem; height: 2.6rem; stroke-width: 1 }
+.goals small { color: var(--paper) }

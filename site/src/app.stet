@@ -2,6 +2,7 @@
 import ./ui/dashboard { Dashboard }
 import ./ui/keys
 import ./ui/menu { Menu }
+import ./ui/results { Results }
 import ./ui/session
 import ./ui/stage { Stage }
 
@@ -14,7 +15,8 @@ view Page() {
     <section class="panel">
       match session.phase {
         :choosing => <Menu/>
-        else => <Dashboard/>
+        :playing | :paused => <Dashboard/>
+        :over => <Results/>
       }
     </section>
     <Stage/>

@@ -1,5 +1,5 @@
 // Helpers with which page tests read the canvas back.
-import test_tabs { BrowserTab, TestColor, css, open_tab }
+import test_tabs { BrowserTab, TestColor, becomes_true, css, open_tab, wait }
 import ./draw/layout { Layout }
 import ./play/point { Point }
 import ./rules/fields { Field }
@@ -54,3 +54,23 @@ pub fn open_field(field: Field) -> BrowserTab {
 }
 
 pub fn purse(tab: BrowserTab) -> Text { tab.texts(css(".purse")).join("") }
+
+pub fn hurry_to_the_end(tab: BrowserTab) {
+  tab.key_down("f")
+  expect becomes_true(40s, () => tab.is_visible("All fields"))
+  tab.key_up("f")
+}
+
+// Takes both of the coach's lessons. A perfect round also skips slot 1 of row 5, which leads the
+// other two families to the Castillos and their way out.
+pub fn play_first_field(is_perfect: Bool) -> BrowserTab {
+  tab = open_field(:furrow)
+  pauses = [13s, 7s, 22.6s]
+  for pause in pauses[..if is_perfect { 3 } else { 2 }] {
+    wait(pause)
+    tab.press("space")
+  }
+
+  hurry_to_the_end(tab)
+  tab
+}

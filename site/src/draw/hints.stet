@@ -1,9 +1,12 @@
 // Marks that help the player to see which passages connect.
 import browser
 import ../play/households { household }
-import ../play/point { Point }
+import ../play/point { Point, middle_of }
 import ../play/round { Round }
+import ../rules/maze { Cell, Maze }
 import ./brush { Pen, at, cream, dot, gold, ink }
+
+const dusk = "#857b94"
 
 // A place that has people sealed in it goes dark, even in a field that gives no other help.
 pub fn draw_reaches(pen: Pen, round: Round) {
@@ -11,10 +14,26 @@ pub fn draw_reaches(pen: Pen, round: Round) {
   for number, outlook in round.outlooks {
     is_sealed = round.game.families[number].is_trapped
     if outlook.leader != number or not (is_sealed or shows_colors) { continue }
-    pen.fill_style = if is_sealed { "rgb(48 40 78 / 0.55)" } else { "{household(number).color}50" }
-    pen.begin_path()
-    for cell in outlook.reach { pen.rect(cell.column, cell.row, 1, 1) }
-    pen.fill()
+    shade(
+      pen,
+      round.game.maze,
+      outlook.reach,
+      if is_sealed { dusk } else { household(number).tint },
+    )
+  }
+}
+
+// Where a passage comes out on bare soil, an arrow shows that it's a way forward.
+fn shade(pen: Pen, maze: Maze, cells: [Cell], color: Str) {
+  pen.fill_style = color
+  pen.begin_path()
+  for cell in cells.filter(other => maze.is_planted(other)) {
+    pen.rect(cell.column, cell.row, 1, 1)
+  }
+
+  pen.fill()
+  for tip in cells.filter(other => not maze.is_planted(other)).map(middle_of) {
+    brush.path(pen, color, 0.1, [tip.shifted(-0.17, -0.17), tip, tip.shifted(0.17, -0.17)])
   }
 }
 

@@ -88,3 +88,19 @@ pub fn standing(round: Round, number: Int) -> Remark {
     :inside => Remark { text: "Group of {size}", tone: :good }
   }
 }
+
+pub fn headline(round: Round) -> Str {
+  match round.stars() {
+    0 => "Lost in the corn"
+    1 => "Some got out"
+    2 => "Everyone got out!"
+    else => "All out, all together!"
+  }
+}
+
+pub fn tally(round: Round) -> Text {
+  game = round.game
+  openings = game.openings().with_noun("opening", "openings")
+  reunions = game.reunions.with_noun("reunion", "reunions")
+  "{game.free_count()} of {game.families.size} families out, {openings}, {reunions}"
+}

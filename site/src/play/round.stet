@@ -17,6 +17,8 @@ const longest_tick = 0.04
 // With nobody left to save, the tractor finishes the maze this many times faster.
 const hopeless_speedup = 14.0
 
+pub type Stars = Int where 0 <= it <= 3
+
 pub type Happening =
   | opened(Slot)
   | reunited(pair: Reunion, way: List<Cell>)
@@ -66,9 +68,9 @@ pub fn Round.is_over(self) -> Bool {
 }
 
 // One star is for getting anyone out, two for everyone, and three if they're all reunited too.
-pub fn Round.stars(self) -> Int {
+pub fn Round.stars(self) -> Stars {
   if @game.free_count() < @game.families.size { return min(@game.free_count(), 1) }
-  if @game.group_count() == 1 { 3 } else { 2 }
+  if @outlooks.all(outlook => outlook.leader == 0) { 3 } else { 2 }
 }
 
 // Whether the player is told that the plan would seal this family in.

@@ -63,7 +63,7 @@ test "no family is ever shown in the corn, even between cells" {
 }
 
 test "the coach waits for a rescue and then for a reunion, and after that for nothing" {
-  var round = Round(:furrow, 1)
+  var round = Round(:furrow, 11)
   for lesson in [Lesson.rescue, Lesson.reunion] {
     round.advance(100.0)
     expect round.lesson == lesson and round.game.free_count() == 3
@@ -81,4 +81,16 @@ test "the outlook that a round keeps is never out of date" {
     expect now.outlooks.map(outlook => outlook.is_threatened) == advice.threatened(now.game)
     expect now.outlooks.map(outlook => outlook.leader) == now.game.leaders()
   })
+}
+
+test "a round earns two stars if it ends in two groups, and one if anyone is trapped" {
+  var apart = Round(:hill, 1, is_demonstration: true)
+  play_out(edit apart, _ => {})
+  expect apart.game.free_count() == 6 and apart.game.group_count() == 2 and apart.stars() == 2
+
+  var late = Round(:patch, 3)
+  late.advance(8.0)
+  late.is_demonstration = true
+  play_out(edit late, _ => {})
+  expect late.game.free_count() == 3 and late.stars() == 1
 }

@@ -9,7 +9,7 @@ pub type Help = coach | warnings | colors | unaided
 // A field with no seed is different every time.
 pub table Field | title: Str | columns: Span | rows: Span | families: Int | threats: Int | pace: F64
     | help: Help | seed: Int? {
-  furrow  | "First Furrow"   | 6  | 7  | 3 | 3  | 0.62 | :coach    | 1
+  furrow  | "First Furrow"   | 6  | 7  | 3 | 3  | 0.62 | :coach    | 11
   patch   | "Pumpkin Patch"  | 7  | 9  | 4 | 5  | 0.56 | :warnings | 3
   hollow  | "Cider Hollow"   | 8  | 10 | 5 | 7  | 0.52 | :colors   | 2
   hill    | "Scarecrow Hill" | 9  | 11 | 6 | 9  | 0.5  | :unaided  | 5

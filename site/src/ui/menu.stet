@@ -1,6 +1,8 @@
 // The first screen, which explains the game and offers the fields.
 import ../rules/fields { Field }
 import ../rules/game { reunion_reward }
+import ./rating { Rating }
+import ./records
 import ./session
 
 pub view Menu() {
@@ -8,8 +10,8 @@ pub view Menu() {
     <h1>"Ahead of the Corn"</h1>
     <p>"The families are already in the maze, and the tractor is still planting it."</p>
   </hgroup>
-  <button class="primary big" autofocus on.click={session.start(:furrow)}>
-    "Play {Field.furrow.title}"
+  <button class="primary big" autofocus on.click={session.start(records.suggested)}>
+    "Play {records.suggested.title}"
   </button>
   <ul class="primer">
     <li><span class="strip"></span>"Leave everyone a way to the bare soil."</li>
@@ -24,6 +26,7 @@ pub view Menu() {
           <small>
             if field.seed is none { "Always new" } else { "{field.families} families" }
           </small>
+          <Rating stars={records.best(field)}/>
         </button>
       </li>
     }

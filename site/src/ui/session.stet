@@ -2,6 +2,7 @@
 import ../play/round { Round }
 import ../rules/fields { Field }
 import ../rules/rehearsal
+import ./records
 
 const hurried_speed = 3.5
 
@@ -58,11 +59,16 @@ pub fn advance(seconds: F64) {
     }
     :playing => {
       @round.advance(seconds * if @is_hurrying { hurried_speed } else { 1.0 })
-      if @round.is_over() { @phase = :over }
+      if @round.is_over() { finish() }
     }
     :paused => {}
     :over => @round.advance(seconds)
   }
+}
+
+fn finish() {
+  @phase = :over
+  records.keep(@round.field, @round.stars())
 }
 
 task pause_when_unwatched {

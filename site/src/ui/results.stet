@@ -1,0 +1,36 @@
+// What's beside the finished maze.
+import ../play/narration
+import ../rules/fields { Field }
+import ./rating { Star }
+import ./roster { Roster }
+import ./session
+
+const goals: List<Text> = ["Someone out", "Everyone out", "All together"]
+
+pub view Results() {
+  live field = session.round.field
+  live stars = session.round.stars()
+
+  <hgroup>
+    <h1>{narration.headline(session.round)}</h1>
+    <p class="tally">"{@field.title}: {narration.tally(session.round)}"</p>
+  </hgroup>
+  <div class="goals" role="img" aria-label="{@stars} of 3 stars">
+    for i, goal in goals key i {
+      <div><Star is_earned={i < @stars}/><small>{goal}</small></div>
+    }
+  </div>
+  <Roster/>
+  <div class="controls">
+    if @stars >= 2 {
+      next = @field.next() else Field.wild
+      <button class="primary big" autofocus on.click={session.start(next)}>
+        "Next: {next.title}"
+      </button>
+      <button on.click={session.start_over()}>"Play again"</button>
+    } else {
+      <button class="primary big" autofocus on.click={session.start_over()}>"Try again"</button>
+    }
+    <button on.click={session.leave()}>"All fields"</button>
+  </div>
+}
