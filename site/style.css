@@ -172,3 +172,4 @@ button.big { min-height: 3.4rem; font-size: 1.15rem; font-weight: 700 }
 .goals div { display: grid; justify-items: center; gap: 0.3rem }
 .goals .star svg { width: 2.6rem; height: 2.6rem; stroke-width: 1 }
 .goals small { color: var(--paper) }
+.controls .save { flex-basis: 100%; font-weight: 700 }

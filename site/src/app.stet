@@ -1,4 +1,5 @@
 // Ahead of the Corn: a panel, and beside it the field.
+import widgets/toasts
 import ./ui/dashboard { Dashboard }
 import ./ui/keys
 import ./ui/menu { Menu }
@@ -20,5 +21,6 @@ view Page() {
       }
     </section>
     <Stage/>
+    <toasts.ToastList/>
   </main>
 }

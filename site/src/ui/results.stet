@@ -3,6 +3,7 @@ import ../play/narration
 import ../rules/fields { Field }
 import ./rating { Star }
 import ./roster { Roster }
+import ./saving { SaveButton }
 import ./session
 
 const goals: List<Text> = ["Someone out", "Everyone out", "All together"]
@@ -22,6 +23,7 @@ pub view Results() {
   </div>
   <Roster/>
   <div class="controls">
+    <SaveButton/>
     if @stars >= 2 {
       next = @field.next() else Field.wild
       <button class="primary big" autofocus on.click={session.start(next)}>
