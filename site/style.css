@@ -90,6 +90,8 @@ button.big { min-height: 3.4rem; font-size: 1.15rem; font-weight: 700 }
 
 .fields small { color: var(--faded-ink) }
 
+.switches { display: flex; justify-content: center; gap: 1.5rem; width: 100%; padding-top: 0.3rem }
+
 /* A round */
 
 .purse {

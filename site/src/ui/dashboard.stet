@@ -4,6 +4,7 @@ import widgets/shortcuts { KeyCaps }
 import ../play/narration
 import ./roster { Roster }
 import ./session
+import ./settings { Switches }
 
 pub view Dashboard() {
   live field = session.round.field
@@ -64,4 +65,5 @@ view PauseMenu() {
   <button class="primary big" autofocus on.click={session.resume()}>"Resume"</button>
   <button on.click={session.start_over()}>"Start over"</button>
   <button on.click={session.leave()}>"All fields"</button>
+  <Switches/>
 }

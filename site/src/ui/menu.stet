@@ -4,6 +4,7 @@ import ../rules/game { reunion_reward }
 import ./rating { Rating }
 import ./records
 import ./session
+import ./settings { Switches }
 
 pub view Menu() {
   <hgroup>
@@ -31,4 +32,5 @@ pub view Menu() {
       </li>
     }
   </ul>
+  <Switches/>
 }

@@ -3,14 +3,19 @@ import ../play/round { Round }
 import ../rules/fields { Field }
 import ../rules/rehearsal
 import ./records
+import ./settings
+import ./sound
 
 const hurried_speed = 3.5
+const slow_speed = 0.6
 
 pub type Phase = choosing | playing | paused | over
 
 pub var phase = Phase.choosing
 pub var round = demonstration()
 pub var is_hurrying = false
+
+live speed = if @is_hurrying { hurried_speed } else if settings.is_slow { slow_speed } else { 1.0 }
 
 // It starts part of the way in, so that the first screen has a maze to show.
 fn demonstration() -> Round {
@@ -37,7 +42,10 @@ pub fn leave() {
 }
 
 pub fn press() {
-  if @phase == :playing { @round.press() }
+  if @phase != :playing { return }
+  heard = @round.news.size
+  @round.press()
+  announce_news(heard)
 }
 
 pub fn hurry(is_held: Bool) { @is_hurrying = is_held and @phase == :playing }
@@ -58,7 +66,9 @@ pub fn advance(seconds: F64) {
       if @round.is_over() { @round = demonstration() }
     }
     :playing => {
-      @round.advance(seconds * if @is_hurrying { hurried_speed } else { 1.0 })
+      heard = @round.news.size
+      @round.advance(seconds * @speed)
+      announce_news(heard)
       if @round.is_over() { finish() }
     }
     :paused => {}
@@ -66,9 +76,14 @@ pub fn advance(seconds: F64) {
   }
 }
 
+fn announce_news(heard: Size) {
+  for news in @round.news[heard..] { sound.announce(news.what) }
+}
+
 fn finish() {
   @phase = :over
   records.keep(@round.field, @round.stars())
+  sound.fanfare(@round.stars())
 }
 
 task pause_when_unwatched {
