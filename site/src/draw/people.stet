@@ -113,7 +113,12 @@ fn walked(round: Round, number: Int) -> List<Point> {
   (family, walker) = (round.game.families[number], round.walkers[number])
   var points: List<Point> = [beyond_gate(family.gate(), 1.1)]
   points.extend(family.route.map(middle_of))
-  if walker.whereabouts != :out { _ = points.pop() }
+  if walker.whereabouts == :out {
+    points.push(Point { x: walker.position.x, y: middle_of(family.cell()).y })
+  } else {
+    _ = points.pop()
+  }
+
   points.push(walker.position)
   points
 }

@@ -57,8 +57,9 @@ pub fn Walker.advance(edit self, seconds: F64, edit game: Game, edit rng: Rng) {
     }
     :inside if here.row == game.maze.rows => {
       @whereabouts = :out
-      @aim = picnic_spot(game, @number)
+      @aim = Point { x: picnic_spot(game, @number).x, y: @position.y }
     }
+    :out => @aim = picnic_spot(game, @number)
     :inside if not game.families[@number].is_trapped => {
       @choose_errand(seconds, game, edit rng)
       @take_step(edit game)
