@@ -137,7 +137,7 @@ button.big { min-height: 3.4rem; font-size: 1.15rem; font-weight: 700 }
   line-height: 1.35;
 }
 
-.roster { display: grid; gap: 0.4rem }
+.panel .roster { display: grid; flex: 0 1 auto; gap: 0.3rem; overflow-y: auto }
 .roster li { display: flex; align-items: center; gap: 0.6rem }
 
 .roster small {
@@ -175,3 +175,38 @@ button.big { min-height: 3.4rem; font-size: 1.15rem; font-weight: 700 }
 .goals .star svg { width: 2.6rem; height: 2.6rem; stroke-width: 1 }
 .goals small { color: var(--paper) }
 .controls .save { flex-basis: 100%; font-weight: 700 }
+
+/* Small screens */
+
+@media (hover: none), (max-width: 440px) { button kbd.shortcut { display: none } }
+
+/* A phone on its side has no room for the roster, and the field shows the same. */
+@media (max-height: 520px) and (orientation: landscape) {
+  main { grid-template-columns: 19rem minmax(0, 1fr) }
+  .panel .roster { display: none }
+}
+
+@media (max-width: 860px) and (orientation: portrait) {
+  main { grid-template: minmax(0, 1fr) auto / minmax(0, 1fr) }
+  .panel { grid-row: 2; max-height: 52dvh }
+  .panel .roster { display: none }
+}
+
+@media (max-height: 720px), (max-width: 860px) and (orientation: portrait) {
+  .panel { gap: 0.55rem; padding: 0.8rem 1rem }
+  .panel header { align-items: center; min-height: 2.5rem }
+  header hgroup { display: flex; flex-wrap: wrap; align-items: baseline; gap: 0 0.6rem }
+  header hgroup p { margin: 0 }
+  h1 { font-size: 1.25rem }
+  .phase-choosing h1 { font-size: 1.9rem }
+  hgroup p, .remark { font-size: 0.9rem }
+  .purse { height: 2.2rem }
+  .purse strong { font-size: 1rem }
+  .purse .token { width: 1.25rem }
+  .remark { min-height: 3.5rem }
+  .controls .big { min-height: 3.2rem }
+  .controls .skip, .phase-over .controls :is(.big, .save) { flex-basis: 45% }
+  .phase-over .controls .big { font-size: 0.95rem }
+  .goals { padding: 0.4rem }
+  .goals .star svg { width: 1.6rem; height: 1.6rem }
+}

@@ -1,5 +1,5 @@
-import test_tabs { open_tab, wait }
-import ./looking { Easel }
+import test_tabs { css, open_tab, wait }
+import ./looking { Easel, open_field }
 import ./play/round { Round }
 import ./rules/sketches { sketch_of }
 
@@ -12,4 +12,26 @@ test "the first screen shows a maze that's being planted" {
   shown.advance(36.0)
   easel = Easel(tab, :hollow)
   for row in 0..5 { expect easel.row(row) == sketch_of(shown.game, row) }
+}
+
+test "the field and the controls fit on a phone, either way up, and on a small laptop" {
+  (width, height) = each((360, 640), (800, 370), (1366, 600))
+  tab = open_field(:harvest)
+  tab.resize(width, height)
+  field = tab.bounding_box(css("canvas"))
+  expect field.height >= 360.0 and not tab.overflows_horizontally(css("html, .panel"))
+  for control in tab.bounding_boxes(css(".panel button")) {
+    expect control.y + control.height <= F64(height) and not control.overlaps(field)
+  }
+}
+
+test "the demonstration holds still for someone who wants less motion" {
+  tab = open_tab("/")
+  tab.set_frame_rate(5)
+  is_reduced = each(true, false)
+  tab.set_reduced_motion(is_reduced)
+  wait(200ms)
+  before = Easel(tab, :hollow).row(6)
+  wait(12s)
+  expect (Easel(tab, :hollow).row(6) == before) == is_reduced
 }

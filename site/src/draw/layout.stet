@@ -2,7 +2,7 @@
 import ../play/point { Point }
 
 // The room to leave around the field, in cells.
-const side_margin = 1.35
+const side_margin = 1.45
 const near_margin = 1.4
 const far_margin = 2.6
 

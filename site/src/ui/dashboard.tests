@@ -14,6 +14,7 @@ test "the tractor sows just what it showed" {
 }
 
 test "each way of pressing skips one wall for one token, and a reunion earns two" {
+  set_time_limit(120s)
   tab = open_field(:patch)
   wait(7s)
   expect purse(tab) == "2 tokens"

@@ -61,6 +61,7 @@ pub fn resume() {
 
 pub fn advance(seconds: F64) {
   match @phase {
+    :choosing if Window.matches_media("(prefers-reduced-motion: reduce)") => {}
     :choosing => {
       @round.advance(seconds)
       if @round.is_over() { @round = demonstration() }
