@@ -1,4 +1,4 @@
-import test_tabs { css, open_tab, wait }
+import test_tabs { BrowserTab, css, open_tab, wait }
 import ./looking { Easel, open_field }
 import ./play/round { Round }
 import ./rules/sketches { sketch_of }
@@ -8,7 +8,7 @@ with test_tabs
 test "the first screen shows a maze that's being planted" {
   tab = open_tab("/")
   wait(100ms)
-  var shown = Round(:hollow, 2, is_demonstration: true)
+  var shown = Round(:hollow, 44, is_demonstration: true)
   shown.advance(36.0)
   easel = Easel(tab, :hollow)
   for row in 0..5 { expect easel.row(row) == sketch_of(shown.game, row) }
@@ -34,4 +34,26 @@ test "the demonstration holds still for someone who wants less motion" {
   before = Easel(tab, :hollow).row(6)
   wait(12s)
   expect (Easel(tab, :hollow).row(6) == before) == is_reduced
+}
+
+fn first_rows(tab: BrowserTab) -> List<Text> {
+  wait(400ms)
+  [Easel(tab, :wild).row(1), Easel(tab, :wild).row(2)]
+}
+
+test "the wild field is the same when it's started over, and new when it's chosen again" {
+  tab = open_field(:wild)
+  first = first_rows(tab)
+  tab.click("Pause")
+  tab.click("Start over")
+  expect first_rows(tab) == first
+  tab.click("Pause")
+  tab.click("All fields")
+  tab.click(css(".fields button", showing: "Wild Field"))
+  expect first_rows(tab) != first
+}
+
+test "the page survives random use" {
+  set_time_limit(120s)
+  open_field(:hollow).run_random_steps(40)
 }

@@ -6,7 +6,7 @@ import ../play/round { Round }
 import ../rules/maze { Cell, Maze }
 import ./brush { Pen, at, cream, dot, gold, ink }
 
-const dusk = "#857b94"
+const dusk = "#a49bb0"
 
 // A place that has people sealed in it goes dark, even in a field that gives no other help.
 pub fn draw_reaches(pen: Pen, round: Round) {

@@ -4,6 +4,7 @@ import ../looking { Easel, open_field }
 with test_tabs
 
 const straw = TestColor { r: 240, g: 219, b: 164, a: 255 }
+const dusk_color = TestColor { r: 164, g: 155, b: 176, a: 255 }
 
 test "each group's passages have its color, until a reunion joins them or corn seals them" {
   tab = open_field(:patch)
@@ -22,7 +23,8 @@ test "each group's passages have its color, until a reunion joins them or corn s
   if is_pressed {
     expect easel.color(brennans) == reddish
   } else {
-    expect easel.color(brennans) == bluish and easel.color(abaras).r < 150
+    // The Abaras are now standing in their first cell, so this looks at the next.
+    expect easel.color(brennans) == bluish and easel.color(abaras.shifted(0.0, 1.25)) == dusk_color
   }
 }
 

@@ -94,3 +94,23 @@ test "a round earns two stars if it ends in two groups, and one if anyone is tra
   play_out(edit late, _ => {})
   expect late.game.free_count() == 3 and late.stars() == 1
 }
+
+test "however a player presses, the round ends with everyone either out or trapped" {
+  seed = each(0..15)
+  var round = Round(each(Field.all), seed), rng = random.new(seed)
+  for _ in 0..30 {
+    round.advance(F64(seed) * rng.float())
+    round.press()
+  }
+
+  // The coach may wait for up to two more presses.
+  for _ in 0..3 {
+    if round.lesson is not none { round.press() }
+    if not round.is_over() { round.advance(200.0) }
+  }
+
+  expect round.is_over()
+  for number, family in round.game.families {
+    expect family.is_trapped != (round.walkers[number].whereabouts == :out)
+  }
+}

@@ -162,6 +162,8 @@ pub fn Game.walk(edit self, number: Int, to: Cell) -> Bool {
     @families[number].route == old @families[number].route + [to]
   }
 
+  claim every i, before in old @families { (result and i == number) or @families[i] == before }
+
   from = @families[number].cell()
   if not @maze.joins(from, to) { return false }
   proof passages.a_step_changes_nothing(@maze, from, to)

@@ -1,7 +1,8 @@
 // In Pumpkin Patch, the tractor starts on row 2 after 5 seconds, and passes a slot every 0.56.
 // At 7 seconds it's at slot 3, which is the wall between the Abaras and the Brennans.
-import test_tabs { css, wait }
+import test_tabs { TestColor, css, wait }
 import ../looking { Easel, open_field, purse }
+import ../play/point { Point }
 
 with test_tabs
 
@@ -91,4 +92,16 @@ test "a paused round can be started over, or left" {
   tab.press("p")
   tab.click("All fields")
   expect tab.is_visible("Ahead of the Corn")
+}
+
+test "only the wall that a press would skip is gold" {
+  tab = open_field(:patch)
+  wait(7s)
+  easel = Easel(tab, :patch)
+  gold = TestColor { r: 255, g: 201, b: 51, a: 255 }
+  expect easel.color(Point { x: 2.0, y: 2.5 }) == gold
+  expect easel.color(Point { x: 4.0, y: 2.5 }) != gold
+  tab.press("space")
+  wait(200ms)
+  expect easel.color(Point { x: 2.0, y: 2.5 }) != gold
 }

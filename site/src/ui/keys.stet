@@ -17,8 +17,8 @@ const while_paused: List<Command<Order>> = [
 var listener = shortcuts.Listener()
 
 pub fn key_down(event: KeyEvent) {
-  // A held Enter would click the focused button again and again, and spend every token.
-  if event.repeat and event.key == "Enter" { event.prevent_default() }
+  // A held key would click whichever button has the focus, and so spend tokens or skip the results.
+  if event.repeat and event.key is "Enter" | " " { event.prevent_default() }
   commands = match session.phase {
     :playing => while_playing
     :paused => while_paused

@@ -38,3 +38,12 @@ test "records that can't be read are ignored" {
   tab.visit("/")
   expect ratings(tab) == 0 and tab.is_visible("Play First Furrow")
 }
+
+test "a Space that's still held when the round ends doesn't skip the results" {
+  tab = open_field(:patch)
+  tab.key_down("space")
+  hurry_to_the_end(tab)
+  tab.key_repeat("space")
+  tab.key_up("space")
+  expect tab.is_visible("Save the maze")
+}

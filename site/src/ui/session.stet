@@ -17,9 +17,9 @@ pub var is_hurrying = false
 
 live speed = if @is_hurrying { hurried_speed } else if settings.is_slow { slow_speed } else { 1.0 }
 
-// It starts part of the way in, so that the first screen has a maze to show.
+// It starts part of the way in, so that the first screen has a maze with several groups to show.
 fn demonstration() -> Round {
-  var shown = Round(:hollow, Field.hollow.seed else panic("it has a seed"), is_demonstration: true)
+  var shown = Round(:hollow, 44, is_demonstration: true)
   shown.advance(36.0)
   shown
 }
