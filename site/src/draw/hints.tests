@@ -33,3 +33,14 @@ test "the later fields have no colors" {
   wait(200ms)
   expect Easel(tab, :hill).color(Point { x: 1.5, y: 0.5 }) == straw
 }
+
+test "a warning floats over the family that's in danger, and not over the other" {
+  tab = open_field(:patch)
+  wait(200ms)
+  easel = Easel(tab, :patch)
+  badge = TestColor { r: 255, g: 201, b: 51, a: 255 }
+  for (x, is_in_danger) in [(1.45, true), (5.45, false)] {
+    above = List.filled_by(6, i => easel.color(Point { x, y: -0.1 * F64(i) }))
+    expect above.has(badge) == is_in_danger
+  }
+}

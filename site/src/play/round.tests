@@ -114,3 +114,10 @@ test "however a player presses, the round ends with everyone either out or trapp
     expect family.is_trapped != (round.walkers[number].whereabouts == :out)
   }
 }
+
+test "only the first two fields warn of danger" {
+  field = each(Field.all)
+  round = Round(field, 1)
+  expect round.outlooks.any(outlook => outlook.is_threatened)
+  expect round.families_where(number => round.warns_of(number)).is_empty() == (Int(field) >= 2)
+}
