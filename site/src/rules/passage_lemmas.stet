@@ -6,12 +6,6 @@ proof fn connects_within(maze: Maze, from: Cell, to: Cell, steps: Steps) {
   claim connects(maze, from, to)
 }
 
-proof fn connects_to_itself(maze: Maze, cell: Cell) {
-  claim connects(maze, cell, cell)
-
-  connects_within(maze, cell, cell, Steps { count: 0 })
-}
-
 proof fn one_step_further(maze: Maze, from: Cell, last: Cell) {
   require connects(maze, from, last)
   claim every to: Cell {
@@ -49,7 +43,6 @@ proof fn starts_earlier(maze: Maze, first: Cell, second: Cell, to: Cell, steps: 
   claim connects(maze, first, to)
   decreases max(steps, 0)
 
-  connects_to_itself(maze, first)
   one_step_further(maze, first, first)
   prove every last: Cell {
     if steps > 0 and maze.joins(last, to) and is_within(maze, second, last, steps - 1) {
@@ -89,25 +82,18 @@ proof fn is_found(maze: Maze, found: Map<Cell, Cell>, start: Cell, to: Cell, ste
   }
 }
 
-proof fn planted_cell_is_settled(earlier: Maze, later: Maze, cell: Cell, to: Cell) {
-  require later.grew_from(earlier) and earlier.is_planted(cell) and later.joins(cell, to)
-  claim earlier.joins(cell, to)
-}
-
 proof fn no_new_way_out(earlier: Maze, later: Maze, from: Cell, to: Cell, steps: Int) {
   require later.grew_from(earlier) and not reaches_edge(earlier, from)
   require is_within(later, from, to, steps)
   claim connects(earlier, from, to)
   decreases max(steps, 0)
 
-  connects_to_itself(earlier, from)
   prove every last: Cell {
     if steps > 0 and later.joins(last, to) and is_within(later, from, last, steps - 1) {
       connects(earlier, from, to)
     }
   } by {
     no_new_way_out(earlier, later, from, last, steps - 1)
-    planted_cell_is_settled(earlier, later, last, to)
     one_step_further(earlier, from, last)
   }
 }
@@ -165,7 +151,6 @@ proof fn only_corn_seals(earlier: Maze, later: Maze, sowing: Sowing, cell: Cell)
     }
   } by {
     is_still_within(earlier, later, cell, edge, steps.count)
-    connects_within(later, cell, edge, steps)
     one_step_further(later, cell, edge)
     if later.is_planted(edge) { the_edge_moves_on(earlier, later, sowing, edge) }
   }

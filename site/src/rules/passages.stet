@@ -30,9 +30,7 @@ pub fn explore(maze: Maze, start: Cell) -> Map<Cell, Cell> {
 
   var found = Map<Cell, Cell>(), done = 0
   found[start] = start
-  proof connects_to_itself(maze, start)
   while done < found.size {
-    invariant found.has(start) and 0 <= done <= found.size
     invariant every cell, _ in found { connects(maze, start, cell) }
     invariant every i in 0..done { is_explored(maze, found, found.key_at(i)) }
 
@@ -89,9 +87,12 @@ pub proof fn a_step_changes_nothing(maze: Maze, from: Cell, to: Cell) {
   claim reaches_edge(maze, from) == reaches_edge(maze, to)
 
   one_step_earlier(maze, from, to)
+
+  // A step can be taken back, so the same argument works in the other direction.
   one_step_earlier(maze, to, from)
 }
 
+// A sowing closes no passage and lets nobody out, and only corn can seal a cell in.
 pub proof fn what_a_sowing_changes(earlier: Maze, later: Maze, sowing: Sowing) {
   require later.grew_from(earlier) and later.sown == earlier.sown + [sowing]
   claim keeps_passages(earlier, later)
