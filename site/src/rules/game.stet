@@ -41,6 +41,9 @@ fn is_opening(sowing: Sowing) -> Bool { sowing == :opening }
 // A family starts on the cell at its gate, even if that won't be planted for a long time.
 pub fn Game.new(take maze: Maze, gates: [Cell], tokens: Size) -> Game {
   require maze.sown.is_empty()
+  claim identical(result.maze, maze) and result.plan.is_empty() and result.tokens == tokens
+  claim result.families.size == gates.size
+  claim every i, gate in gates { result.families[i].route == [gate] }
 
   families = gates.map(gate => Family { route: [gate], is_trapped: is_sealed_in(maze, gate) })
   Game { maze, plan: [], families, starting_tokens: tokens, tokens, reunions: 0 }
@@ -52,6 +55,8 @@ pub fn Game.free_count(self) -> Int { @families.count(family => not family.is_tr
 
 // Each item says whether the planter wants corn in a slot. It can't plan an opening.
 pub fn Game.add_to_plan(edit self, walls: [Bool]) {
+  // What was already shown stays as it was, and the new walls and gaps follow it in order.
+  claim @plan == old @plan + walls.map(is_wall => if is_wall { Sowing.corn } else { Sowing.gap })
   claim identical(self, Game { ..old self, plan: @plan })
 
   for is_wall in walls {
@@ -63,11 +68,18 @@ pub fn Game.add_to_plan(edit self, walls: [Bool]) {
 // it's passing, or the next if that's a gap. So a second press can't take a second wall by
 // accident.
 pub fn Game.target(self) -> Int? {
+  claim every at: Int { (result == at) == is_in_reach(@plan, at) }
+
   match @plan {
     [:corn, ..] => 0
     [:gap, :corn, ..] => 1
     else => none
   }
+}
+
+// Whether this is the next wall to be sown, with at most one gap before it.
+pub spec fn is_in_reach(plan: [Sowing], at: Int) -> Bool {
+  0 <= at < min(plan.size, 2) and plan[at] == :corn and every i in 0..at { plan[i] == :gap }
 }
 
 // Returns false if there's no wall in reach, or no token to pay with.
@@ -79,6 +91,8 @@ pub fn Game.press(edit self) -> Bool {
     @tokens == old @tokens - 1 and lacks_one_wall(@plan, old @plan)
   }
 
+  // The wall that goes is the target, even if a gap comes first.
+  claim if result and old @target() is some(wall) { @plan[wall] == :opening }
   claim identical(@maze, old @maze) and @families == old @families
 
   at = @target() else return false

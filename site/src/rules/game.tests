@@ -47,3 +47,10 @@ test "a family walks through a gap, but not through corn or where corn may yet b
   expect game.walk(0, cell(1, 0))
   expect game.families[0].route == [cell(0, 0), cell(1, 0)]
 }
+
+test "a new row goes after what's left of the plan, and keeps an opening that was paid for" {
+  var game = two_families(".|-|.")
+  expect game.press()
+  game.add_to_plan([true, false, false])
+  expect game.plan == [:gap, :opening, :corn, :corn, :gap, :corn, :gap, :gap]
+}
