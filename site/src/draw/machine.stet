@@ -11,7 +11,7 @@ const red = "#cf3b26"
 pub fn draw_plan(pen: Pen, round: Round) {
   for index, sowing in round.game.plan {
     slot = round.slot_in_plan(index)
-    is_target = round.target() == slot and round.game.tokens > 0
+    is_target = round.gold_wall() == slot
     match sowing {
       :corn => along(pen, slot, () => seed_strip(pen, is_target))
       :opening => along(pen, slot, () => opening(pen))

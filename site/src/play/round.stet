@@ -3,7 +3,7 @@
 import random { Rng }
 import ../rules/advice
 import ../rules/fields { Field }
-import ../rules/game { Game, Reunion }
+import ../rules/game { Game, Reunion, is_in_reach }
 import ../rules/maze { Cell, Slot }
 import ../rules/passages { way_between }
 import ../rules/planter
@@ -78,15 +78,56 @@ pub fn Round.warns_of(self, number: Int) -> Bool {
   @field.help is :coach | :warnings and @outlooks[number].is_threatened
 }
 
-pub fn Round.slot_in_plan(self, at: Size) -> Slot { @game.maze.slot_of(@game.maze.sown.size + at) }
+// Where an item of the plan will be sown.
+pub fn Round.slot_in_plan(self, at: Size) -> Slot {
+  claim @game.maze.turn_of(result) == @game.maze.sown.size + at
+  claim 0 <= result.place < @game.maze.slots_per_row()
 
-// The wall that a press would leave out. The tractor can't reach any while it's turning.
-pub fn Round.target(self) -> Slot? {
+  @game.maze.slot_of(@game.maze.sown.size + at)
+}
+
+// The wall that's in the tractor's reach. It can't reach any while it's turning.
+fn Round.target(self) -> Slot? {
   if @tractor.leg != :passing { return none }
   @slot_in_plan(try @game.target())
 }
 
+// The wall that a press would leave out. The canvas and the button both go by this.
+pub fn Round.gold_wall(self) -> Slot? {
+  spec can_press = @tractor.leg == :passing and @game.tokens > 0
+  claim (result is not none)
+    == (can_press and any at in 0..@game.plan.size { is_in_reach(@game.plan, at) })
+  claim every at in 0..@game.plan.size {
+    (result == @slot_in_plan(at)) == (can_press and is_in_reach(@game.plan, at))
+  }
+
+  if @game.tokens > 0 { @target() } else { none }
+}
+
 pub fn Round.press(edit self) {
+  spec gold = old @gold_wall()
+
+  // The gold wall is left out, and no other, for one token.
+  claim @game.plan.size == old @game.plan.size
+  claim every at, before in old @game.plan {
+    @game.plan[at] == if gold == old @slot_in_plan(at) { :opening } else { before }
+  }
+
+  claim if gold is none {
+    identical(@game, old @game)
+  } else {
+    @game.tokens == old @game.tokens - 1
+  }
+
+  claim identical(@game.maze, old @game.maze) and @game.families == old @game.families
+
+  // Once the tractor has turned onto a row, a token always buys the wall that's next to be sown.
+  claim if old @tractor.leg == :passing
+      and old @game.tokens > 0
+      and old @game.plan.first() == :corn {
+    @game.plan.first() == :opening
+  }
+
   if @target() is some(slot) {
     @report(if @game.press() { :opened(slot) } else { :out_of_tokens })
     @outlooks = survey(@game)

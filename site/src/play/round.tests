@@ -14,6 +14,35 @@ test "a press during the turn costs nothing" {
   expect round.game.tokens == 2 and round.news.last()?.what == :out_of_reach
 }
 
+test "the first wall of a row can't be skipped until the tractor has turned" {
+  var round = Round(:hollow, 2)
+  round.advance(4.9)
+  round.press()
+  expect round.gold_wall() is none and round.game.plan[0] == :corn and round.game.tokens == 2
+  round.advance(0.2)
+  expect round.gold_wall() == Slot { row: 2, place: 0 }
+  round.press()
+  expect round.game.plan[0] == :opening and round.game.tokens == 1
+}
+
+test "with a token in hand, each wall is gold for at least a whole pass before it's sown" {
+  field = each(Field.all)
+  var round = Round(field, field.seed else 8), seconds_gold = Map<Slot, F64>()
+  round.taught = [:rescue, :reunion]
+  first_turn = round.game.maze.sown.size
+
+  // The tractor speeds up once everyone is trapped.
+  while round.game.free_count() > 0 {
+    round.advance(0.02)
+    if round.gold_wall() is some(slot) { seconds_gold.get_or_insert(slot, 0.0) += 0.02 }
+  }
+
+  for turn, sowing in round.game.maze.sown {
+    if turn < first_turn or sowing != :corn { continue }
+    expect (seconds_gold.get(round.game.maze.slot_of(turn)) else 0.0) > field.pace - 0.03
+  }
+}
+
 test "a press leaves out the very wall that was marked, and a second press says nothing" {
   var round = Round(:patch, 3)
   while round.target() is none { round.advance(0.1) }

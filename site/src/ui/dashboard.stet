@@ -41,7 +41,7 @@ view Purse(tokens: Int) {
 view Pedals() {
   <button
     class="skip big"
-    class.ready={session.round.target() is not none and session.round.game.tokens > 0}
+    class.ready={session.round.gold_wall() is not none}
     aria-label="Skip the wall"
     on.pointerdown={if event.button == 0 { session.press() }}
     on.click={if event.click_count == 0 { session.press() }}
