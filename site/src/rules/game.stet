@@ -124,6 +124,7 @@ pub fn Game.sow(edit self) -> Reunion? {
   }
 
   claim @tokens == old @tokens + if result is none { 0 } else { reunion_reward }
+  claim if result is some(pair) { is_reunion(pair, old @maze, @maze, old @families) }
 
   // Nobody is moved or let out, and only corn can trap anyone.
   claim @families.size == old @families.size
@@ -151,11 +152,24 @@ spec fn is_newly_connected(earlier: Maze, later: Maze, a: Cell, b: Cell) -> Bool
   connects(later, a, b) and not connects(earlier, a, b)
 }
 
+spec fn is_reunion(pair: Reunion, earlier: Maze, later: Maze, families: [Family]) -> Bool {
+  0 <= pair.first < families.size
+    and 0 <= pair.second < families.size
+    and is_newly_connected(
+      earlier,
+      later,
+      families[pair.first].cell(),
+      families[pair.second].cell(),
+    )
+}
+
 // One slot has only two sides, so it can't make more than one reunion.
 fn find_reunion(earlier: Maze, later: Maze, families: [Family]) -> Reunion? {
   claim (result is not none) == any a in families {
     any b in families { is_newly_connected(earlier, later, a.cell(), b.cell()) }
   }
+
+  claim if result is some(pair) { is_reunion(pair, earlier, later, families) }
 
   for first, family in families {
     (before, after) = (explore(earlier, family.cell()), explore(later, family.cell()))
@@ -187,6 +201,18 @@ pub fn Game.walk(edit self, number: Int, to: Cell) -> Bool {
 
 // For each family, the number of the first family that a passage connects it to.
 pub fn leaders_in(maze: Maze, families: [Family]) -> List<Int> {
+  claim result.size == families.size
+
+  // A group is exactly the families that passages connect, and its leader is the first of them.
+  claim every i, a in families {
+    every j, b in families {
+      (result[i] == result[j]) == connects(maze, a.cell(), b.cell())
+    }
+  }
+
+  claim every i, leader in result { 0 <= leader <= i and result[leader] == leader }
+
+  proof passages.connected_cells_are_alike(maze)
   families.map(family => {
     reach = explore(maze, family.cell())
     families.find_where(other => reach.has(other.cell())) else panic("a family reaches itself")
@@ -195,4 +221,14 @@ pub fn leaders_in(maze: Maze, families: [Family]) -> List<Int> {
 
 pub fn Game.leaders(self) -> List<Int> { leaders_in(@maze, @families) }
 
-pub fn Game.group_count(self) -> Int { Set.of(@leaders()).size }
+pub fn Game.group_count(self) -> Int {
+  claim (result == 1) == (not @families.is_empty() and @is_one_group())
+
+  Set.of(@leaders()).size
+}
+
+pub spec fn Game.is_one_group(self) -> Bool {
+  every a in @families {
+    every b in @families { connects(@maze, a.cell(), b.cell()) }
+  }
+}

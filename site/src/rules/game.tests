@@ -54,3 +54,15 @@ test "a new row goes after what's left of the plan, and keeps an opening that wa
   game.add_to_plan([true, false, false])
   expect game.plan == [:gap, :opening, :corn, :corn, :gap, :corn, :gap, :gap]
 }
+
+test "families are one group if a passage connects them, whoever stands between them" {
+  var game = Game(Maze(3, 3), [cell(0, 0), cell(0, 1), cell(0, 2)], 0)
+  plan_sketch(edit game, ".|-|.")
+  sow_the_plan(edit game)
+
+  // Two of them can get to the bare soil, but that isn't a passage yet.
+  expect game.leaders() == [0, 1, 2] and game.group_count() == 3
+  plan_sketch(edit game, "-.-..")
+  sow_the_plan(edit game)
+  expect game.leaders() == [0, 1, 0] and game.group_count() == 2
+}

@@ -54,6 +54,21 @@ proof fn starts_earlier(maze: Maze, first: Cell, second: Cell, to: Cell, steps: 
   }
 }
 
+proof fn a_walk_changes_nothing(maze: Maze, from: Cell, to: Cell, steps: Int) {
+  require is_within(maze, from, to, steps)
+  claim have_same_reach(maze, from, to)
+  decreases max(steps, 0)
+
+  prove every last: Cell {
+    if steps > 0 and maze.joins(last, to) and is_within(maze, from, last, steps - 1) {
+      have_same_reach(maze, from, to)
+    }
+  } by {
+    a_walk_changes_nothing(maze, from, last, steps - 1)
+    a_step_changes_nothing(maze, last, to)
+  }
+}
+
 proof fn nothing_is_missed(maze: Maze, found: Map<Cell, Cell>, start: Cell) {
   require found.has(start) and every cell, _ in found { is_explored(maze, found, cell) }
   claim every to: Cell {

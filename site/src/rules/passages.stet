@@ -92,6 +92,33 @@ pub proof fn a_step_changes_nothing(maze: Maze, from: Cell, to: Cell) {
   one_step_earlier(maze, to, from)
 }
 
+// Two cells that a passage connects can reach just the same places.
+pub proof fn connected_cells_are_alike(maze: Maze) {
+  claim every cell: Cell { connects(maze, cell, cell) } by {
+    connects_within(maze, cell, cell, Steps { count: 0 })
+  }
+
+  claim every a: Cell {
+    every b: Cell {
+      if connects(maze, a, b) { have_same_reach(maze, a, b) }
+    }
+  }
+
+  prove every a: Cell {
+    every b: Cell {
+      every steps: Steps {
+        if is_within(maze, a, b, steps.count) { have_same_reach(maze, a, b) }
+      }
+    }
+  } by {
+    a_walk_changes_nothing(maze, a, b, steps.count)
+  }
+}
+
+pub spec fn have_same_reach(maze: Maze, a: Cell, b: Cell) -> Bool {
+  every cell: Cell { connects(maze, a, cell) == connects(maze, b, cell) }
+}
+
 // A sowing closes no passage and lets nobody out, and only corn can seal a cell in.
 pub proof fn what_a_sowing_changes(earlier: Maze, later: Maze, sowing: Sowing) {
   require later.grew_from(earlier) and later.sown == earlier.sown + [sowing]
