@@ -5,10 +5,10 @@ import ../rules/advice
 import ../rules/fields { Field }
 import ../rules/game { Game, Reunion, is_in_reach }
 import ../rules/maze { Cell, Slot }
-import ../rules/passages { way_between }
+import ../rules/passages { reaches_edge, way_between }
 import ../rules/planter
 import ./coach { Lesson }
-import ./outlook { Outlook, survey }
+import ./outlook { Outlook, are_current, survey }
 import ./tractor { Leg, Tractor }
 import ./walkers { Walker }
 
@@ -45,6 +45,8 @@ pub type Round {
   is_demonstration: Bool,
   rng: Rng,
 }
+  // The colors, the roster and the stars go by the outlooks, which are never out of date.
+  claim are_current(@outlooks, @game)
 
 pub fn Round.new(field: Field, seed: Int, is_demonstration: Bool = false) -> Round {
   var game = planter.start_game(field, seed)
@@ -69,6 +71,12 @@ pub fn Round.is_over(self) -> Bool {
 
 // One star is for getting anyone out, two for everyone, and three if they're all reunited too.
 pub fn Round.stars(self) -> Stars {
+  spec is_anyone_free = any family in @game.families { reaches_edge(@game.maze, family.cell()) }
+  spec is_everyone_free = every family in @game.families { reaches_edge(@game.maze, family.cell()) }
+  claim (result == 1) == (is_anyone_free and not is_everyone_free)
+  claim (result >= 2) == is_everyone_free
+  claim (result == 3) == (is_everyone_free and @game.is_one_group())
+
   if @game.free_count() < @game.families.size { return min(@game.free_count(), 1) }
   if @outlooks.all(outlook => outlook.leader == 0) { 3 } else { 2 }
 }
@@ -144,8 +152,20 @@ pub fn Round.advance(edit self, seconds: F64) {
     left -= tick
     @seconds += tick
     @drive(if @game.free_count() == 0 { tick * hopeless_speedup } else { tick })
-    for edit walker in @walkers { walker.advance(tick, edit @game, edit @rng) }
+    @move_families(tick)
   }
+}
+
+fn Round.move_families(edit self, seconds: F64) {
+  claim @game.only_walked_since(old @game)
+
+  for edit walker in @walkers {
+    invariant @game.only_walked_since(old @game)
+
+    walker.advance(seconds, edit @game, edit @rng)
+  }
+
+  proof outlook.walking_changes_nothing(@outlooks, old @game, @game)
 }
 
 fn Round.drive(edit self, seconds: F64) {
@@ -153,7 +173,6 @@ fn Round.drive(edit self, seconds: F64) {
   while @lesson is none and spent >= @leg_seconds() {
     spent -= @leg_seconds()
     @tractor.leg = @finish_leg()
-    @outlooks = survey(@game)
     if @target() is not none { @consider_wall() }
   }
 
@@ -179,13 +198,16 @@ fn Round.finish_leg(edit self) -> Leg {
   if @game.maze.is_finished() { return :leaving }
   if not @game.plan.is_empty() { return :passing }
   @game.add_to_plan(planter.plan_row(@game, @field, @seed))
+  @outlooks = survey(@game)
   :turning
 }
 
 fn Round.sow(edit self) {
   @last_sown_at = @seconds
   were_trapped = @trapped_families()
-  if @game.sow() is some(pair) { @bring_together(pair) }
+  reunion = @game.sow()
+  @outlooks = survey(@game)
+  if reunion is some(pair) { @bring_together(pair) }
   newly_trapped = @trapped_families().filter(number => not were_trapped.has(number))
   if not newly_trapped.is_empty() { @report(:trapped(newly_trapped)) }
 }

@@ -46,6 +46,8 @@ pub fn Walker.run_along(edit self, way: [Cell]) {
 }
 
 pub fn Walker.advance(edit self, seconds: F64, edit game: Game, edit rng: Rng) {
+  claim game.only_walked_since(old game)
+
   speed = if @is_running { running_speed } else { strolling_speed }
   @position = @position.toward(@aim, speed * seconds)
   if @is_moving() { return }

@@ -1,6 +1,6 @@
 // The rules of a game. Nothing here knows about time, chance or the screen.
 import ./maze { Cell, Maze, Sowing }
-import ./passages { connects, explore, is_sealed_in, reaches_edge }
+import ./passages { connects, explore, have_same_reach, is_sealed_in, reaches_edge }
 
 pub const reunion_reward = 2
 
@@ -191,12 +191,24 @@ pub fn Game.walk(edit self, number: Int, to: Cell) -> Bool {
   }
 
   claim every i, before in old @families { (result and i == number) or @families[i] == before }
+  claim @only_walked_since(old self)
 
   from = @families[number].cell()
   if not @maze.joins(from, to) { return false }
   proof passages.a_step_changes_nothing(@maze, from, to)
   @families[number].route.push(to)
   true
+}
+
+// Whether the families have at most moved, each to a cell from which it can reach the same places.
+pub spec fn Game.only_walked_since(self, earlier: Game) -> Bool {
+  identical(@maze, earlier.maze)
+    and @plan == earlier.plan
+    and @tokens == earlier.tokens
+    and @families.size == earlier.families.size
+    and every i, before in earlier.families {
+      have_same_reach(@maze, before.cell(), @families[i].cell())
+    }
 }
 
 // For each family, the number of the first family that a passage connects it to.
