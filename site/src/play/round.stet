@@ -47,6 +47,12 @@ pub type Round {
 }
   // The colors, the roster and the stars go by the outlooks, which are never out of date.
   claim are_current(@outlooks, @game)
+  // Neither a press nor the passing of time undoes anything.
+  claim every method {
+    @game.grew_from(old @game) and @is_demonstration == old @is_demonstration
+  }
+  // Without a press from the player, the tractor sows just what it showed, and no token is spent.
+  claim every method except [press] { @is_demonstration or @game.kept_to_plan(old @game) }
 
 pub fn Round.new(field: Field, seed: Int, is_demonstration: Bool = false) -> Round {
   var game = planter.start_game(field, seed)
@@ -148,6 +154,9 @@ pub fn Round.press(edit self) {
 pub fn Round.advance(edit self, seconds: F64) {
   var left = seconds
   while left > 0.0 {
+    invariant @game.grew_from(old @game) and @is_demonstration == old @is_demonstration
+    invariant @is_demonstration or @game.kept_to_plan(old @game)
+
     tick = min(left, longest_tick)
     left -= tick
     @seconds += tick
@@ -160,7 +169,7 @@ fn Round.move_families(edit self, seconds: F64) {
   claim @game.only_walked_since(old @game)
 
   for edit walker in @walkers {
-    invariant @game.only_walked_since(old @game)
+    invariant @game.only_walked_since(old @game) and @game.grew_from(old @game)
 
     walker.advance(seconds, edit @game, edit @rng)
   }
@@ -171,6 +180,9 @@ fn Round.move_families(edit self, seconds: F64) {
 fn Round.drive(edit self, seconds: F64) {
   var spent = @tractor.progress * @leg_seconds() + seconds
   while @lesson is none and spent >= @leg_seconds() {
+    invariant @game.grew_from(old @game) and @is_demonstration == old @is_demonstration
+    invariant @is_demonstration or @game.kept_to_plan(old @game)
+
     spent -= @leg_seconds()
     @tractor.leg = @finish_leg()
     if @target() is not none { @consider_wall() }

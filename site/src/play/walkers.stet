@@ -46,7 +46,7 @@ pub fn Walker.run_along(edit self, way: [Cell]) {
 }
 
 pub fn Walker.advance(edit self, seconds: F64, edit game: Game, edit rng: Rng) {
-  claim game.only_walked_since(old game)
+  claim game.only_walked_since(old game) and game.grew_from(old game)
 
   speed = if @is_running { running_speed } else { strolling_speed }
   @position = @position.toward(@aim, speed * seconds)

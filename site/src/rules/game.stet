@@ -31,6 +31,27 @@ pub type Game {
   claim @tokens + @maze.sown.count(is_opening) + @plan.count(is_opening)
     == @starting_tokens + reunion_reward * @reunions
   claim @tokens >= 0
+  claim every method { @grew_from(old self) }
+
+// Whether nothing has been undone: no planted slot, no step of a route and no trapping.
+pub spec fn Game.grew_from(self, earlier: Game) -> Bool {
+  @maze.grew_from(earlier.maze)
+    and @starting_tokens == earlier.starting_tokens
+    and @families.size == earlier.families.size
+    and every i, before in earlier.families {
+      begins_with(@families[i].route, before.route)
+        and if before.is_trapped { @families[i].is_trapped }
+    }
+}
+
+// Whether all that was sown or planned is still so, in the same slots, and no token has gone.
+pub spec fn Game.kept_to_plan(self, earlier: Game) -> Bool {
+  begins_with(@maze.sown + @plan, earlier.maze.sown + earlier.plan) and @tokens >= earlier.tokens
+}
+
+spec fn begins_with<T: Equal>(items: [T], start: [T]) -> Bool {
+  items.size >= start.size and every i, item in start { items[i] == item }
+}
 
 spec fn is_walkable(maze: Maze, route: [Cell]) -> Bool {
   every i in 1..route.size { maze.joins(route[i - 1], route[i]) }
@@ -57,7 +78,7 @@ pub fn Game.free_count(self) -> Int { @families.count(family => not family.is_tr
 pub fn Game.add_to_plan(edit self, walls: [Bool]) {
   // What was already shown stays as it was, and the new walls and gaps follow it in order.
   claim @plan == old @plan + walls.map(is_wall => if is_wall { Sowing.corn } else { Sowing.gap })
-  claim identical(self, Game { ..old self, plan: @plan })
+  claim identical(self, Game { ..old self, plan: @plan }) and @kept_to_plan(old self)
 
   for is_wall in walls {
     @plan.push(if is_wall { :corn } else { :gap })
@@ -116,7 +137,7 @@ pub fn Game.sow(edit self) -> Reunion? {
 
   // The tractor sows just what it showed, and nothing that's planted changes.
   claim @maze.sown == old @maze.sown + [old @plan[0]] and @plan == old @plan[1..]
-  claim @maze.grew_from(old @maze)
+  claim @kept_to_plan(old self)
 
   // Tokens are earned exactly when a passage first connects two families.
   claim (result is not none) == any a in old @families {

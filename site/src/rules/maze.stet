@@ -19,6 +19,7 @@ pub type Maze {
   pub readonly sown: List<Sowing>,
 }
   claim @sown.size <= @rows * (2 * @columns - 1)
+  claim every method { @grew_from(old self) }
 
 pub fn Maze.new(columns: Span, rows: Span) -> Maze { Maze { columns, rows, sown: [] } }
 
@@ -26,7 +27,6 @@ pub fn Maze.new(columns: Span, rows: Span) -> Maze { Maze { columns, rows, sown:
 pub fn Maze.sow(edit self, sowing: Sowing) {
   require not @is_finished()
   claim @sown == old @sown + [sowing]
-  claim @grew_from(old self)
 
   @sown.push(sowing)
 }
