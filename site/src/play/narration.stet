@@ -1,5 +1,6 @@
 // Puts a round into words.
 import ../rules/game { reunion_reward }
+import ../rules/passages { reaches_edge }
 import ./households { household }
 import ./round { Happening, Round }
 
@@ -77,6 +78,9 @@ expect surnames([0, 2, 7]) == "Abaras, Castillos and Holms"
 
 // How one family is doing.
 pub fn standing(round: Round, number: Int) -> Remark {
+  require 0 <= number < round.game.families.size
+  claim (result.text == "Trapped") == not reaches_edge(round.game.maze, round.game.families[number].cell())
+
   if round.game.families[number].is_trapped { return Remark { text: "Trapped", tone: :bad } }
   if round.warns_of(number) { return Remark { text: "In danger", tone: :urgent } }
   leader = round.outlooks[number].leader

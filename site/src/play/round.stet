@@ -47,6 +47,10 @@ pub type Round {
 }
   // The colors, the roster and the stars go by the outlooks, which are never out of date.
   claim are_current(@outlooks, @game)
+  // The coach never waits for a press that would be refused.
+  claim if @lesson is not none {
+    @tractor.leg == :passing and @game.tokens > 0 and @game.plan.first() == :corn
+  }
   // Neither a press nor the passing of time undoes anything.
   claim every method {
     @game.grew_from(old @game) and @is_demonstration == old @is_demonstration
@@ -143,9 +147,9 @@ pub fn Round.press(edit self) {
   }
 
   if @target() is some(slot) {
+    if @lesson.take() is some(learned) { @taught.push(learned) }
     @report(if @game.press() { :opened(slot) } else { :out_of_tokens })
     @outlooks = survey(@game)
-    if @lesson.take() is some(learned) { @taught.push(learned) }
   } else if not @game.maze.is_finished() and not @game.plan.has(:opening) {
     @report(:out_of_reach)
   }
@@ -192,6 +196,8 @@ fn Round.drive(edit self, seconds: F64) {
 }
 
 fn Round.consider_wall(edit self) {
+  proved require @tractor.leg == :passing
+
   if @is_demonstration {
     if advice.should_press(@game) { @press() }
   } else if @field.help == :coach
@@ -205,6 +211,8 @@ fn Round.leg_seconds(self) -> F64 { @tractor.leg.seconds(@field.pace) }
 
 // Returns the leg that comes next.
 fn Round.finish_leg(edit self) -> Leg {
+  proved require @lesson is none
+
   if @game.maze.is_finished() { return :gone }
   if @tractor.leg == :passing { @sow() }
   if @game.maze.is_finished() { return :leaving }
@@ -215,6 +223,8 @@ fn Round.finish_leg(edit self) -> Leg {
 }
 
 fn Round.sow(edit self) {
+  proved require @lesson is none and @tractor.leg == :passing
+
   @last_sown_at = @seconds
   were_trapped = @trapped_families()
   reunion = @game.sow()

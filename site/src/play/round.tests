@@ -112,6 +112,22 @@ test "the outlook that a round keeps is never out of date" {
   })
 }
 
+test "the news names each trapped family once, as soon as it's trapped" {
+  var round = Round(each(:patch, :hill), each(1..4))
+  play_out(edit round, now => {
+    var named = List<Int>()
+    for news in now.news {
+      if news.what is :trapped(numbers) { named.extend(numbers) }
+    }
+
+    for number, family in now.game.families {
+      expect named.count(other => other == number) == if family.is_trapped { 1 } else { 0 }
+    }
+  })
+
+  expect round.game.free_count() == 0
+}
+
 test "a round earns two stars if it ends in two groups, and one if anyone is trapped" {
   var apart = Round(:hill, 1, is_demonstration: true)
   play_out(edit apart, _ => {})
