@@ -2,10 +2,13 @@
 import widgets/toasts
 import ./ui/dashboard { Dashboard }
 import ./ui/keys
+import ./ui/luck { Luck, RandomLuck }
 import ./ui/menu { Menu }
 import ./ui/results { Results }
 import ./ui/session
 import ./ui/stage { Stage }
+
+with Luck = RandomLuck {}
 
 view Page() {
   <main

@@ -1,6 +1,7 @@
 import test_tabs { BrowserTab, css, open_tab, wait }
 import ./looking { Easel, open_field }
 import ./play/round { Round }
+import ./rules/rehearsal
 import ./rules/sketches { sketch_of }
 
 with test_tabs
@@ -51,6 +52,21 @@ test "the wild field is the same when it's started over, and new when it's chose
   tab.click("All fields")
   tab.click(css(".fields button", showing: "Wild Field"))
   expect first_rows(tab) != first
+}
+
+type FixedLuck { seed: Int }
+
+FixedLuck is Luck {
+  fn draw_seed(self) -> Int { @seed }
+}
+
+test "a wild field that can't be won is passed over" with Luck = FixedLuck { seed: 7 } {
+  expect not rehearsal.can_be_won(:wild, 7) and rehearsal.can_be_won(:wild, 8)
+  shown = first_rows(open_field(:wild))
+  for seed in [7, 8] {
+    game = Round(:wild, seed).game
+    expect (shown == [sketch_of(game, 1), sketch_of(game, 2)]) == (seed == 8)
+  }
 }
 
 test "the page survives random use" {

@@ -79,7 +79,8 @@ expect surnames([0, 2, 7]) == "Abaras, Castillos and Holms"
 // How one family is doing.
 pub fn standing(round: Round, number: Int) -> Remark {
   require 0 <= number < round.game.families.size
-  claim (result.text == "Trapped") == not reaches_edge(round.game.maze, round.game.families[number].cell())
+  claim (result.text == "Trapped")
+    == not reaches_edge(round.game.maze, round.game.families[number].cell())
 
   if round.game.families[number].is_trapped { return Remark { text: "Trapped", tone: :bad } }
   if round.warns_of(number) { return Remark { text: "In danger", tone: :urgent } }

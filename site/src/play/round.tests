@@ -1,3 +1,4 @@
+import ../rules/rehearsal
 import ./point { Point, middle_of_slot }
 
 fn play_out(edit round: Round, check: fn(Round)) {
@@ -60,6 +61,28 @@ test "a demonstration earns three stars, and doing nothing earns none" {
   play_out(edit idle, _ => {})
   expect shown.stars() == 3 and idle.stars() == 0
   expect idle.game.maze.is_finished() and idle.seconds < shown.seconds
+}
+
+// A rehearsal has no clock, no turns and no walking, so it could win where a player can't.
+fn play_carefully(field: Field, seed: Int) -> Round {
+  var round = Round(field, seed)
+  while not round.is_over() {
+    round.advance(0.3)
+    expect round.seconds < 400.0
+    if round.lesson is not none or advice.should_press(round.game) { round.press() }
+  }
+
+  round
+}
+
+test "each set field can be won in real time, by the player's own presses" {
+  field = each(Field.all)
+  if field.seed is some(seed) { expect play_carefully(field, seed).stars() == 3 }
+}
+
+test "a wild field that's won in rehearsal can be won in real time" {
+  drawn = 41_666 * each(0..25)
+  expect play_carefully(:wild, rehearsal.fair_seed(:wild, drawn)).stars() == 3
 }
 
 test "the tractor never jumps, and is beside the wall that it marks" {

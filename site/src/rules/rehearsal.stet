@@ -22,6 +22,8 @@ pub fn can_be_won(field: Field, seed: Int) -> Bool {
 
 // Most seeds can be won, so this seldom has to try more than two.
 pub fn fair_seed(field: Field, first: Int) -> Int {
+  claim can_be_won(field, result)
+
   var seed = first
   while not can_be_won(field, seed) { seed += 1 }
   seed

@@ -2,6 +2,7 @@
 import ../play/round { Round }
 import ../rules/fields { Field }
 import ../rules/rehearsal
+import ./luck { Luck }
 import ./records
 import ./settings
 import ./sound
@@ -25,7 +26,13 @@ fn demonstration() -> Round {
 }
 
 pub fn start(field: Field) {
-  begin(field, field.seed else rehearsal.fair_seed(field, Random.below(1_000_000)))
+  // A field gets its own seed, or else one that has been played through and won.
+  claim before Round.new(chosen, seed, _) {
+    chosen == field
+      and if field.seed is none { rehearsal.can_be_won(field, seed) } else { field.seed == seed }
+  }
+
+  begin(field, field.seed else rehearsal.fair_seed(field, Luck.draw_seed()))
 }
 
 pub fn start_over() { begin(@round.field, @round.seed) }
