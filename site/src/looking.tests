@@ -1,7 +1,9 @@
 // Helpers with which page tests read the canvas back.
 import test_tabs { BrowserTab, TestColor, becomes_true, css, open_tab, wait }
 import ./draw/layout { Layout }
-import ./play/point { Point }
+import ./play/households { household }
+import ./play/point { Point, middle_of }
+import ./play/round { Round }
 import ./rules/fields { Field }
 
 pub type Easel { tab: BrowserTab, layout: Layout }
@@ -45,6 +47,42 @@ pub fn Easel.row(self, row: Int) -> Text {
   sketch
 }
 
+pub fn hex(color: TestColor) -> Text { "#{color.r.hex(2)}{color.g.hex(2)}{color.b.hex(2)}" }
+
+// Looks at every cell of the first field and its headland, and at every side between two of them.
+// A family's color has to be in its lane wherever it walked, and nowhere else.
+pub fn Easel.expect_routes(self, round: Round) {
+  for number, lane in [-0.1, 0.0, 0.1] {
+    var stops = round.game.families[number].route.map(middle_of)
+    expect stops.size >= 3
+
+    // A family that got out went on along the track, as far as its blanket.
+    if not round.game.families[number].is_trapped {
+      stops.push(Point { x: F64(2 * number + 1), y: F64(@layout.rows) + 0.5 })
+    }
+
+    for up in 1..=2 * @layout.rows + 1 {
+      for across in 1..2 * @layout.columns {
+        point = Point { x: F64(across) / 2.0, y: F64(up) / 2.0 }
+        is_corner = across % 2 == 0 and up % 2 == 0
+        is_hidden = round.walkers.any(walker => walker.position.distance_to(point) < 0.7)
+        if is_corner or is_hidden { continue }
+        is_drawn = hex(@color(point.shifted(lane, lane))) == household(number).color
+        expect (number, point, is_drawn) == (number, point, passes_over(stops, point))
+      }
+    }
+  }
+}
+
+fn passes_over(stops: [Point], point: Point) -> Bool {
+  for i in 1..stops.size {
+    (from, to) = (stops[i - 1], stops[i])
+    if from.distance_to(point) + point.distance_to(to) == from.distance_to(to) { return true }
+  }
+
+  false
+}
+
 // Starts a field, at a low frame rate so that a whole round is quick to play.
 pub fn open_field(field: Field) -> BrowserTab {
   tab = open_tab("/")
@@ -63,14 +101,29 @@ pub fn hurry_to_the_end(tab: BrowserTab) {
 
 // Takes both of the coach's lessons. A perfect round also skips slot 1 of row 5, which leads the
 // other two families to the Castillos and their way out.
+fn pauses_before_presses(is_perfect: Bool) -> List<Duration> {
+  if is_perfect { [13s, 7s, 22.6s] } else { [13s, 7s] }
+}
+
 pub fn play_first_field(is_perfect: Bool) -> BrowserTab {
   tab = open_field(:furrow)
-  pauses = [13s, 7s, 22.6s]
-  for pause in pauses[..if is_perfect { 3 } else { 2 }] {
+  for pause in pauses_before_presses(is_perfect) {
     wait(pause)
     tab.press("space")
   }
 
   hurry_to_the_end(tab)
   tab
+}
+
+// The same round without the page. It goes frame by frame, so that the families wander alike.
+pub fn replay_first_field(is_perfect: Bool) -> Round {
+  var round = Round(:furrow, 11)
+  for pause in pauses_before_presses(is_perfect) {
+    for _ in 0..pause.ms() / 200 { round.advance(0.2) }
+    round.press()
+  }
+
+  while not round.is_over() { round.advance(0.2 * 3.5) }
+  round
 }

@@ -1,5 +1,5 @@
-import test_tabs { TestColor, becomes_true }
-import ../looking { Easel, hurry_to_the_end, open_field }
+import test_tabs { becomes_true }
+import ../looking { Easel, hex, hurry_to_the_end, open_field, play_first_field, replay_first_field }
 import ../play/households { household }
 import ../play/point { middle_of }
 import ../play/round { Round }
@@ -23,8 +23,6 @@ test "the finished maze is saved as a picture" {
   expect file.body.size > 500_000
 }
 
-fn hex(color: TestColor) -> Text { "#{color.r.hex(2)}{color.g.hex(2)}{color.b.hex(2)}" }
-
 test "a family's route is drawn through every cell that it stood on, and no other" {
   set_time_limit(120s)
   tab = open_field(:patch)
@@ -41,4 +39,12 @@ test "a family's route is drawn through every cell that it stood on, and no othe
       expect (hex(color) == household(number).color) == route.has(place)
     }
   }
+}
+
+test "everyone's route is drawn step by step, whether they got out or not" {
+  set_time_limit(120s)
+  is_perfect = each(true, false)
+  replay = replay_first_field(is_perfect)
+  expect replay.game.free_count() == if is_perfect { 3 } else { 1 }
+  Easel(play_first_field(is_perfect), :furrow).expect_routes(replay)
 }
