@@ -1,17 +1,20 @@
-// Helpers with which page tests read the canvas back.
+// Helpers with which page tests read back the canvas, or a picture that the page has saved.
 import test_tabs { BrowserTab, TestColor, becomes_true, css, open_tab, wait }
 import ./draw/layout { Layout }
+import ./pictures { Picture }
 import ./play/households { household }
 import ./play/point { Point, middle_of }
 import ./play/round { Round }
 import ./rules/fields { Field }
 
-pub type Easel { tab: BrowserTab, layout: Layout }
+type Surface = canvas(BrowserTab) | poster(Picture)
+
+pub type Easel { surface: Surface, layout: Layout }
 
 pub fn Easel.new(tab: BrowserTab, field: Field) -> Easel {
   frame = tab.bounding_box(css("canvas"))
   Easel {
-    tab,
+    surface: :canvas(tab),
     layout: Layout {
       columns: field.columns,
       rows: field.rows,
@@ -21,9 +24,20 @@ pub fn Easel.new(tab: BrowserTab, field: Field) -> Easel {
   }
 }
 
+pub fn Easel.of_poster(png: [u8], field: Field) -> Easel {
+  Easel {
+    surface: :poster(Picture(png)),
+    layout: Layout { columns: field.columns, rows: field.rows, width: 1460.0, height: 1760.0 },
+  }
+}
+
 pub fn Easel.color(self, point: Point) -> TestColor {
   (x, y) = @layout.pixel_of(point)
-  @tab.color_at(css("canvas"), x, y)
+  match @surface {
+    :canvas(tab) => tab.color_at(css("canvas"), x, y)
+    // The field is inside the poster's margin, and below its title.
+    :poster(picture) => picture.color_at(70.0 + x, 270.0 + y)
+  }
 }
 
 fn Easel.is_green(self, point: Point) -> Bool {

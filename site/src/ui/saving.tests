@@ -1,9 +1,10 @@
 import test_tabs { becomes_true }
 import ../looking { Easel, hex, hurry_to_the_end, open_field, play_first_field, replay_first_field }
+import ../pictures { Picture }
 import ../play/households { household }
 import ../play/point { middle_of }
 import ../play/round { Round }
-import ../rules/sketches { cell }
+import ../rules/sketches { cell, sketch_of }
 
 with test_tabs
 
@@ -21,6 +22,23 @@ test "the finished maze is saved as a picture" {
   // A PNG's width and height are at these places, and a blank one would be far smaller.
   expect file.body.be32(16) == 1600 and file.body.be32(20) == 2242
   expect file.body.size > 500_000
+}
+
+test "the saved picture has every wall of the maze that was played, and everyone's route" {
+  set_time_limit(120s)
+  is_perfect = each(true, false)
+  tab = play_first_field(is_perfect)
+  tab.click("Save the maze")
+  expect becomes_true(10s, () => tab.downloads().size == 1)
+  (png, replay) = (tab.downloads()[0].body, replay_first_field(is_perfect))
+  easel = Easel.of_poster(png, :furrow)
+  for row in 0..7 { expect easel.row(row) == sketch_of(replay.game, row) }
+  easel.expect_routes(replay)
+
+  // The key has a swatch for each family.
+  picture = Picture(png)
+  swatches = [100.0, 587.0, 1073.0].map(x => hex(picture.color_at(x, 2100.0)))
+  expect swatches == ["#d6332f", "#1f6fd0", "#8a45c9"]
 }
 
 test "a family's route is drawn through every cell that it stood on, and no other" {
