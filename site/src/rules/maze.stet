@@ -71,6 +71,9 @@ pub fn Maze.has(self, cell: Cell) -> Bool { 0 <= cell.row <= @rows and 0 <= cell
 
 // A cell is planted once every side of it is settled. The others make up the unplanted edge.
 pub fn Maze.is_planted(self, cell: Cell) -> Bool {
+  claim if @has(cell) and cell.row < @finished_rows() { result }
+  claim if cell.row > @finished_rows() or cell.row == @rows { not result }
+
   if not @has(cell) { return false }
   (row, place) = (cell.row, 2 * cell.column)
   @at(Slot { row, place }) is not none
@@ -83,6 +86,20 @@ pub fn Maze.joins(self, from: Cell, to: Cell) -> Bool {
   if not @has(from) or not @has(to) { return false }
   slot = slot_between(from, to) else return false
   @at(slot) is some(:gap | :opening)
+}
+
+// This says again what `joins` means, in terms of the places along a row.
+pub proof fn joined_through_open_sides(maze: Maze, from: Cell, to: Cell) {
+  spec (row, column) = (from.row, from.column)
+  claim maze.joins(from, to) == maze.joins(to, from)
+  claim if maze.joins(from, to) { maze.has(from) and from.neighbors().has(to) }
+  claim if maze.has(from) and to.row == row + 1 and to.column == column {
+    maze.joins(from, to) == (maze.at(Slot { row, place: 2 * column }) is some(:gap | :opening))
+  }
+
+  claim if maze.has(from) and to.row == row and to.column == column + 1 {
+    maze.joins(from, to) == (maze.at(Slot { row, place: 2 * column + 1 }) is some(:gap | :opening))
+  }
 }
 
 pub fn slot_between(a: Cell, b: Cell) -> Slot? {
