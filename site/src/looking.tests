@@ -45,17 +45,32 @@ fn Easel.is_green(self, point: Point) -> Bool {
   color.g > color.r + 10 and color.g > color.b + 30
 }
 
+// A passing balloon can hide one point of a wall, but not all three.
+fn Easel.mark(self, middle: Point, is_across: Bool) -> Text {
+  is_wall = [0.0, -0.2, 0.2].any(step => {
+    @is_green(if is_across { middle.shifted(step, 0.0) } else { middle.shifted(0.0, step) })
+  })
+
+  if not is_wall { "." } else if is_across { "-" } else { "|" }
+}
+
+// Sketches the near, left and right hedges. It looks along their outer sides, which no gate covers.
+pub fn Easel.hedges(self) -> List<Text> {
+  near = List.filled_by(@layout.columns, column => @mark(Point { x: F64(column) + 0.5, y: -0.1 }, true))
+  sides = [-0.1, F64(@layout.columns) + 0.1].map(x => {
+    List.filled_by(@layout.rows, row => @mark(Point { x, y: F64(row) + 0.5 }, false)).join("")
+  })
+
+  [near.join("")] + sides
+}
+
 // Sketches a row from left to right, with "-" or "|" for a green wall and "." for none.
 pub fn Easel.row(self, row: Int) -> Text {
   var sketch = ""
   for place in 0..2 * @layout.columns - 1 {
-    (mark, y, along) = if place % 2 == 0 { ("-", 1.0, (1.0, 0.0)) } else { ("|", 0.5, (0.0, 1.0)) }
-    middle = Point { x: 0.5 + F64(place) / 2.0, y: F64(row) + y }
-
-    // A passing balloon can hide one point of a wall, but not all three.
-    is_wall =
-      [0.0, -0.2, 0.2].any(step => @is_green(middle.shifted(step * along.0, step * along.1)))
-    sketch.add(if is_wall { mark } else { "." })
+    is_across = place % 2 == 0
+    middle = Point { x: 0.5 + F64(place) / 2.0, y: F64(row) + if is_across { 1.0 } else { 0.5 } }
+    sketch.add(@mark(middle, is_across))
   }
 
   sketch

@@ -1,5 +1,5 @@
 import test_tabs { TestColor, wait }
-import ../looking { Easel, open_field }
+import ../looking { Easel, hex, open_field }
 
 with test_tabs
 
@@ -32,6 +32,23 @@ test "the later fields have no colors" {
   tab = open_field(:hill)
   wait(200ms)
   expect Easel(tab, :hill).color(Point { x: 1.5, y: 0.5 }) == straw
+}
+
+test "a sealed passage goes dark in the later fields too" {
+  tab = open_field(:hill)
+  wait(20s)
+  easel = Easel(tab, :hill)
+  expect easel.color(Point { x: 2.5, y: 0.5 }) == dusk_color
+  expect easel.color(Point { x: 1.5, y: 0.5 }) == straw
+}
+
+test "an arrow in a group's color marks each place where it can get to the bare soil" {
+  tab = open_field(:patch)
+  wait(200ms)
+  easel = Easel(tab, :patch)
+  seen = List.filled_by(7, column => hex(easel.color(middle_of(Cell { row: 2, column }))))
+  (tractor, soil) = ("#cf3b26", "#8a6240")
+  expect seen == [tractor, household(0).tint, household(1).tint, soil, soil, soil, soil]
 }
 
 test "a warning floats over the family that's in danger, and not over the other" {

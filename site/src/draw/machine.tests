@@ -1,7 +1,7 @@
 // In Pumpkin Patch, the tractor starts on row 2 after 5 seconds, and passes a slot every 0.56.
 // That row is ".|-|..-|-.-|.".
 import test_tabs { BrowserTab, TestColor, css, wait }
-import ../looking { Easel, open_field, purse }
+import ../looking { Easel, hex, open_field, purse }
 
 with test_tabs
 
@@ -54,4 +54,17 @@ test "no wall is gold without a token" {
   } else {
     expect purse(tab) == "1 token" and gold_places(tab) == [10]
   }
+}
+
+test "a row that runs leftward is sown as it was shown, with stakes where a wall was skipped" {
+  tab = open_field(:hill)
+  wait(15s)
+  easel = Easel(tab, :hill)
+  expect easel.row(3) == ".|-.-.-|.|....-|."
+  wait(5s)
+  expect easel.row(3) == ".|-.-.-|......-|." and hex(easel.color(Point { x: 5.0, y: 3.5 })) == gold
+  tab.press("space")
+  wait(6s)
+  expect tab.is_visible("Row 5 of 11") and easel.row(3) == ".|-.-.-|......-|."
+  for y in [3.22, 3.78] { expect hex(easel.color(Point { x: 5.0, y })) == gold }
 }
