@@ -15,6 +15,19 @@ test "the first screen shows a maze that's being planted" {
   for row in 0..5 { expect easel.row(row) == sketch_of(shown.game, row) }
 }
 
+test "a tap on the demonstration skips no wall" {
+  tab = open_tab("/")
+  tab.set_frame_rate(5)
+  for _ in 0..20 {
+    wait(600ms)
+    tab.click(css("canvas"))
+  }
+
+  var shown = Round(:hollow, 44, is_demonstration: true)
+  shown.advance(48.0)
+  expect Easel(tab, :hollow).row(5) == sketch_of(shown.game, 5)
+}
+
 test "the field and the controls fit on a phone, either way up, and on a small laptop" {
   (width, height) = each((360, 640), (800, 370), (1366, 600))
   tab = open_field(:harvest)

@@ -56,7 +56,8 @@ fn Easel.mark(self, middle: Point, is_across: Bool) -> Text {
 
 // Sketches the near, left and right hedges. It looks along their outer sides, which no gate covers.
 pub fn Easel.hedges(self) -> List<Text> {
-  near = List.filled_by(@layout.columns, column => @mark(Point { x: F64(column) + 0.5, y: -0.1 }, true))
+  near =
+    List.filled_by(@layout.columns, column => @mark(Point { x: F64(column) + 0.5, y: -0.1 }, true))
   sides = [-0.1, F64(@layout.columns) + 0.1].map(x => {
     List.filled_by(@layout.rows, row => @mark(Point { x, y: F64(row) + 0.5 }, false)).join("")
   })

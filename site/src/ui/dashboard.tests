@@ -72,6 +72,17 @@ test "hurrying lasts only while it's held" {
   expect tab.is_visible("Row 4 of 9")
 }
 
+test "a page that stalls loses time, so that no wall is sown unseen" {
+  tab = open_field(:patch)
+  wait(5.8s)
+  tab.set_frame_rate(1)
+  wait(10s)
+  expect tab.is_visible("Row 3 of 9")
+  tab.set_frame_rate(5)
+  wait(10s)
+  expect tab.is_visible("Row 4 of 9")
+}
+
 test "leaving the tab pauses the round, and lets go of a held key" {
   tab = open_field(:patch)
   tab.key_down("f")
