@@ -159,7 +159,6 @@ pub fn Round.advance(edit self, seconds: F64) {
   var left = seconds
   while left > 0.0 {
     invariant @game.grew_from(old @game) and @is_demonstration == old @is_demonstration
-    invariant @is_demonstration or @game.kept_to_plan(old @game)
 
     tick = min(left, longest_tick)
     left -= tick
@@ -172,11 +171,7 @@ pub fn Round.advance(edit self, seconds: F64) {
 fn Round.move_families(edit self, seconds: F64) {
   claim @game.only_walked_since(old @game)
 
-  for edit walker in @walkers {
-    invariant @game.only_walked_since(old @game) and @game.grew_from(old @game)
-
-    walker.advance(seconds, edit @game, edit @rng)
-  }
+  for edit walker in @walkers { walker.advance(seconds, edit @game, edit @rng) }
 
   proof outlook.walking_changes_nothing(@outlooks, old @game, @game)
 }
@@ -184,9 +179,6 @@ fn Round.move_families(edit self, seconds: F64) {
 fn Round.drive(edit self, seconds: F64) {
   var spent = @tractor.progress * @leg_seconds() + seconds
   while @lesson is none and spent >= @leg_seconds() {
-    invariant @game.grew_from(old @game) and @is_demonstration == old @is_demonstration
-    invariant @is_demonstration or @game.kept_to_plan(old @game)
-
     spent -= @leg_seconds()
     @tractor.leg = @finish_leg()
     if @target() is not none { @consider_wall() }

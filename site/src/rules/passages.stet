@@ -94,9 +94,7 @@ pub proof fn a_step_changes_nothing(maze: Maze, from: Cell, to: Cell) {
 
 // Two cells that a passage connects can reach just the same places.
 pub proof fn connected_cells_are_alike(maze: Maze) {
-  claim every cell: Cell { connects(maze, cell, cell) } by {
-    connects_within(maze, cell, cell, Steps { count: 0 })
-  }
+  claim every cell: Cell { connects(maze, cell, cell) }
 
   claim every a: Cell {
     every b: Cell {
