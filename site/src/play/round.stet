@@ -59,6 +59,9 @@ pub type Round {
   claim every method except [press] { @is_demonstration or @game.kept_to_plan(old @game) }
 
 pub fn Round.new(field: Field, seed: Int, is_demonstration: Bool = false) -> Round {
+  claim result.field == field and result.seed == seed
+  claim result.is_demonstration == is_demonstration
+
   var game = planter.start_game(field, seed)
   game.add_to_plan(planter.plan_row(game, field, seed))
   walkers = List.filled_by(field.families, number => Walker(number, game.families[number].gate()))

@@ -31,6 +31,7 @@ pub type Game {
   claim @tokens + @maze.sown.count(is_opening) + @plan.count(is_opening)
     == @starting_tokens + reunion_reward * @reunions
   claim @tokens >= 0
+  claim every method except [sow] { @reunions == old @reunions }
   claim every method { @grew_from(old self) }
 
 // Whether nothing has been undone: no planted slot, no step of a route and no trapping.
