@@ -21,25 +21,44 @@ The first field coaches you, the second still warns you, and the third only colo
 
 ## The rules that it keeps
 
-These are proved, for every maze and every order of presses and steps.
+### Proved
 
-- **A family is declared trapped exactly when no passage connects it to the unplanted edge.** That holds after every wall, and not just after every row.
-- **Each opening removes one wall and costs one token.** A press that's refused changes neither the plan nor the tokens. With a token in hand, a press on the wall that's next to be sown is never refused.
-- **Families never walk through corn.** Every step of every route goes to a neighboring cell, through a place that the tractor has passed and left open.
+These hold for every maze, and every order of presses, steps and frames.
+
+- **A family is declared trapped exactly when no passage connects it to the unplanted edge.** That holds after every wall, and not just after every row, and it covers the word "Trapped" that the roster is given.
+- **Each opening removes one wall and costs one token.** A press skips the gold wall and no other. If no wall is gold, it changes neither the plan nor the tokens.
+- A wall is gold exactly when you have a token, the tractor is driving along a row, and that wall is the next to be sown, with at most one gap before it. So a press is refused while the tractor turns, even if the row begins with a wall.
+- **Families never walk through corn.** Every step of every route goes to a neighboring cell, through a place that the tractor has passed and left open. No step is ever rubbed out.
 - **Planted rows never change.** The tractor only adds to the maze, and what it adds is the next item of its plan.
+- Unless you press, nothing that's in the plan is altered, and no token is spent. A new row goes after what's already there. The demonstration on the first screen makes its own presses.
 - Tokens are earned exactly when a passage first connects two families, and you never have fewer than none.
 - Sowing a gap or an opening never traps anyone, and a trapped family stays trapped.
+- A group is exactly the families that passages connect. The groups, and the cells that each can reach, are never out of date.
+- You get one star if only some families have a way out, two if they all do, and three if they're also one group.
+- The coach never waits for a press that would be refused.
+- When you choose the Wild Field, its seed is one that has passed a rehearsal, in which a scripted player plays it through.
 
-The proofs take two short definitions in `rules/maze.stet` on trust: when two cells are joined, and when a cell is planted. Those are tested, by examples and against a separate flood fill.
+### Where the proofs stop
 
-The rest is only tested:
+- They're about a `Round`, which is what the page presses and advances. Passing a key or a tap on to it is only tested. The page passes none on while it's paused, though a wall may still be gold.
+- They rest on a few short definitions in `rules/maze.stet`. The order in which the tractor passes the slots is tested. So is just when a cell of the row that's being sown counts as planted. Both are tried on examples and against a separate flood fill.
+- That a field which passes its rehearsal can be won in real time is only tested, on the six set fields and 25 wild ones. Nothing proves that the search for such a seed ends.
+- A claim says nothing about a call that panics or never ends. That a round always ends, with every free family out, is only tested.
 
-- That the canvas and the panel show what the rules say, that the gold wall is the one that a press skips, and that families stay out of the corn as they glide between cells.
-- That each of the six set fields can be won with three stars. A Wild Field is checked by playing it through before it's offered.
-- The controls, the hints, the stars and what the browser remembers.
-- The routes on the finished maze. The saved picture is painted by the same code, but only its name, format and size are tested.
+### Checked as it runs
 
-Nothing tests how the sounds sound.
+A step that a family has planned must be allowed, a free or reunited family's way must be found, and the tractor mustn't sow without a plan or past the last row. Each of those panics if it's false, as does an index or a sum that's out of range.
+
+### Only tested
+
+- That the canvas shows what the rules say: the walls, the hedge and its gates, the plan in both directions, the gold wall, the openings and the colors. That the panel does too.
+- That families stay out of the corn as they glide between cells, and that the news names each trapped family once.
+- That each wall is gold for long enough to press, even if the page stalls.
+- The controls, the warnings, the coach's lessons and what the browser remembers.
+- The routes on the finished maze, step by step, for families that got out and for those that didn't.
+- The saved picture. It's decoded, and its walls, its routes and the colors of its key are compared with the round that was played.
+
+Nothing tests how the sounds sound, or the words that are painted on the canvas and the picture.
 
 ## Where the brief was silent
 
@@ -53,7 +72,7 @@ Nothing tests how the sounds sound.
 | In site/src | What it holds |
 |-|-|
 | rules/ | The maze, its passages, the game and the planter, with the claims. Start at `game.stet` |
-| play/ | A round as it unfolds in time, and the words for it, with no browser |
+| play/ | A round as it unfolds in time, and the words for it, with no browser. The claims about a press and the stars are in `round.stet` |
 | draw/ | The painting of the canvas and the saved picture |
 | ui/ | The page's state, its controls and its panel |
 
