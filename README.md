@@ -42,7 +42,7 @@ These hold for every maze, and every order of presses, steps and frames.
 
 - They're about a `Round`, which is what the page presses and advances. Passing a key or a tap on to it is only tested. The page passes none on while it's paused, though a wall may still be gold.
 - They rest on a few short definitions in `rules/maze.stet`. The order in which the tractor passes the slots is tested. So is just when a cell of the row that's being sown counts as planted. Both are tried on examples and against a separate flood fill.
-- That a field which passes its rehearsal can be won in real time is only tested, on the six set fields and 25 wild ones. Nothing proves that the search for such a seed ends.
+- That a field which passes its rehearsal can be won in real time is only tested, on the six set fields and 25 wild ones. Nothing proves that the search for such a seed ends. The proof that the page uses that seed rests on Stet's experimental model of a page.
 - A claim says nothing about a call that panics or never ends. That a round always ends, with every free family out, is only tested.
 
 ### Checked as it runs
@@ -53,7 +53,7 @@ A step that a family has planned must be allowed, a free or reunited family's wa
 
 - That the canvas shows what the rules say: the walls, the hedge and its gates, the plan in both directions, the gold wall, the openings and the colors. That the panel does too.
 - That families stay out of the corn as they glide between cells, and that the news names each trapped family once.
-- That each wall is gold for long enough to press, even if the page stalls.
+- That each wall is gold for a whole pass before it's sown, as long as you have a token and anyone is still free. That a page which stalls loses time, so the tractor doesn't leap ahead.
 - The controls, the warnings, the coach's lessons and what the browser remembers.
 - The routes on the finished maze, step by step, for families that got out and for those that didn't.
 - The saved picture. It's decoded, and its walls, its routes and the colors of its key are compared with the round that was played.
