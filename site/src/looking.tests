@@ -135,13 +135,19 @@ fn pauses_before_presses(is_perfect: Bool) -> List<Duration> {
   if is_perfect { [13s, 7s, 22.6s] } else { [13s, 7s] }
 }
 
-pub fn play_first_field(is_perfect: Bool) -> BrowserTab {
+// Stops after the last press.
+pub fn start_first_field(is_perfect: Bool) -> BrowserTab {
   tab = open_field(:furrow)
   for pause in pauses_before_presses(is_perfect) {
     wait(pause)
     tab.press("space")
   }
 
+  tab
+}
+
+pub fn play_first_field(is_perfect: Bool) -> BrowserTab {
+  tab = start_first_field(is_perfect)
   hurry_to_the_end(tab)
   tab
 }

@@ -1,5 +1,5 @@
-import test_tabs { BrowserTab, css, open_blank_tab, wait }
-import ../looking { hurry_to_the_end, open_field, play_first_field }
+import test_tabs { BrowserTab, becomes_true, css, open_blank_tab, wait }
+import ../looking { hurry_to_the_end, open_field, play_first_field, start_first_field }
 import ../play/round { Round }
 
 with test_tabs
@@ -70,4 +70,13 @@ test "a Space that's still held when the round ends doesn't skip the results" {
   tab.key_repeat("space")
   tab.key_up("space")
   expect tab.is_visible("Save the maze")
+}
+
+test "the stars are kept if the player leaves while the families walk to the picnic" {
+  set_time_limit(120s)
+  tab = start_first_field(is_perfect: true)
+  tab.key_down("f")
+  expect becomes_true(40s, () => tab.is_visible("The maze is finished. Off to the picnic!"))
+  tab.reload()
+  expect ratings(tab) == 3
 }
