@@ -18,6 +18,11 @@ pub var is_hurrying = false
 
 live speed = if @is_hurrying { hurried_speed } else if settings.is_slow { slow_speed } else { 1.0 }
 
+// The last wall settles the stars, and from then on there's no way to leave that loses them.
+tested claim if @phase != :choosing and @round.game.maze.is_finished() {
+  records.best(@round.field) >= @round.stars()
+}
+
 // It starts part of the way in, so that the first screen has a maze with several groups to show.
 fn demonstration() -> Round {
   var shown = Round(:hollow, 44, is_demonstration: true)
