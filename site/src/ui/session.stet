@@ -78,15 +78,18 @@ pub fn advance(seconds: F64) {
       @round.advance(seconds)
       if @round.is_over() { @round = demonstration() }
     }
-    :playing => {
-      heard = @round.news.size
-      @round.advance(seconds * @speed)
-      announce_news(heard)
-      if @round.is_over() { finish() }
-    }
+    :playing => play_on(seconds * @speed)
     :paused => {}
     :over => @round.advance(seconds)
   }
+}
+
+fn play_on(seconds: F64) {
+  (heard, was_planting) = (@round.news.size, not @round.game.maze.is_finished())
+  @round.advance(seconds)
+  if was_planting and @round.game.maze.is_finished() { records.keep(@round.field, @round.stars()) }
+  announce_news(heard)
+  if @round.is_over() { finish() }
 }
 
 fn announce_news(heard: Size) {
@@ -95,7 +98,6 @@ fn announce_news(heard: Size) {
 
 fn finish() {
   @phase = :over
-  records.keep(@round.field, @round.stars())
   sound.fanfare(@round.stars())
 }
 
