@@ -80,3 +80,11 @@ test "the stars are kept if the player leaves while the families walk to the pic
   tab.reload()
   expect ratings(tab) == 3
 }
+
+test "a press that comes just after the round ends doesn't throw the maze away" {
+  tab = open_field(:patch)
+  tab.key_down("f")
+  expect becomes_true(40s, () => tab.is_visible("Save the maze"))
+  tab.press("space")
+  expect tab.is_visible("Save the maze")
+}
