@@ -1,5 +1,5 @@
 import test_tabs { BrowserTab, css, open_tab, wait }
-import ./looking { Easel, open_field }
+import ./looking { Easel, open_field, open_pause_menu }
 import ./play/round { Round }
 import ./rules/rehearsal
 import ./rules/sketches { sketch_of }
@@ -58,10 +58,10 @@ fn first_rows(tab: BrowserTab) -> List<Text> {
 test "the wild field is the same when it's started over, and new when it's chosen again" {
   tab = open_field(:wild)
   first = first_rows(tab)
-  tab.click("Pause")
+  open_pause_menu(tab)
   tab.click("Start over")
   expect first_rows(tab) == first
-  tab.click("Pause")
+  open_pause_menu(tab)
   tab.click("All fields")
   tab.click(css(".fields button", showing: "Wild Field"))
   expect first_rows(tab) != first

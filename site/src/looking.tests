@@ -123,10 +123,17 @@ pub fn open_field(field: Field) -> BrowserTab {
 
 pub fn purse(tab: BrowserTab) -> Text { tab.texts(css(".purse")).join("") }
 
+// This and the next function wait out the second in which a round can't be given up.
+pub fn open_pause_menu(tab: BrowserTab) {
+  tab.click("Pause")
+  wait(1s)
+}
+
 pub fn hurry_to_the_end(tab: BrowserTab) {
   tab.key_down("f")
   expect becomes_true(40s, () => tab.is_visible("All fields"))
   tab.key_up("f")
+  wait(1s)
 }
 
 // Takes both of the coach's lessons. A perfect round also skips slot 1 of row 5, which leads the

@@ -2,6 +2,7 @@
 import icons { Icon }
 import widgets/shortcuts { KeyCaps }
 import ../play/narration
+import ./leaving { LeaveButton }
 import ./roster { Roster }
 import ./session
 import ./settings { Switches }
@@ -63,7 +64,7 @@ view Pedals() {
 
 view PauseMenu() {
   <button class="primary big" autofocus on.click={session.resume()}>"Resume"</button>
-  <button on.click={session.start_over()}>"Start over"</button>
-  <button on.click={session.leave()}>"All fields"</button>
+  <LeaveButton on.leave={session.start_over()}>"Start over"</LeaveButton>
+  <LeaveButton on.leave={session.leave()}>"All fields"</LeaveButton>
   <Switches/>
 }

@@ -1,7 +1,7 @@
 // In Pumpkin Patch, the tractor starts on row 2 after 5 seconds, and passes a slot every 0.56.
 // At 7 seconds it's at slot 3, which is the wall between the Abaras and the Brennans.
 import test_tabs { TestColor, css, wait }
-import ../looking { Easel, open_field, purse }
+import ../looking { Easel, open_field, open_pause_menu, purse }
 import ../play/point { Point }
 
 with test_tabs
@@ -97,10 +97,11 @@ test "a paused round can be started over, or left" {
   tab = open_field(:patch)
   wait(7s)
   tab.press("space")
-  tab.click("Pause")
+  open_pause_menu(tab)
   tab.click("Start over")
   expect purse(tab) == "2 tokens"
   tab.press("p")
+  wait(1s)
   tab.click("All fields")
   expect tab.is_visible("Ahead of the Corn")
 }

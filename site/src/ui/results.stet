@@ -1,6 +1,7 @@
 // What's beside the finished maze.
 import ../play/narration
 import ../rules/fields { Field }
+import ./leaving { LeaveButton }
 import ./rating { Star }
 import ./roster { Roster }
 import ./saving { SaveButton }
@@ -26,13 +27,15 @@ pub view Results() {
     <SaveButton/>
     if @stars >= 2 {
       next = @field.next() else Field.wild
-      <button class="primary big" autofocus on.click={session.start(next)}>
+      <LeaveButton class="primary big" autofocus on.leave={session.start(next)}>
         "Next: {next.title}"
-      </button>
-      <button on.click={session.start_over()}>"Play again"</button>
+      </LeaveButton>
+      <LeaveButton on.leave={session.start_over()}>"Play again"</LeaveButton>
     } else {
-      <button class="primary big" autofocus on.click={session.start_over()}>"Try again"</button>
+      <LeaveButton class="primary big" autofocus on.leave={session.start_over()}>
+        "Try again"
+      </LeaveButton>
     }
-    <button on.click={session.leave()}>"All fields"</button>
+    <LeaveButton on.leave={session.leave()}>"All fields"</LeaveButton>
   </div>
 }
