@@ -1,4 +1,4 @@
-import test_tabs { becomes_true }
+import test_tabs { becomes_true, css, wait }
 import ../looking { Easel, hex, hurry_to_the_end, open_field, play_first_field, replay_first_field }
 import ../pictures { Picture }
 import ../play/households { household }
@@ -65,4 +65,27 @@ test "everyone's route is drawn step by step, whether they got out or not" {
   replay = replay_first_field(is_perfect)
   expect replay.game.free_count() == if is_perfect { 3 } else { 1 }
   Easel(play_first_field(is_perfect), :furrow).expect_routes(replay)
+}
+
+test "a picture that's saved at once shows the same maze as one that's saved later" {
+  set_time_limit(120s)
+  tab = open_field(:patch)
+  tab.key_down("f")
+  expect becomes_true(40s, () => tab.count(css(".roster small", text: "Trapped")) == 4)
+  tab.key_up("f")
+  expect becomes_true(10s, () => tab.is_visible("Save the maze"))
+  for saved in 1..=2 {
+    tab.click("Save the maze")
+    expect becomes_true(10s, () => tab.downloads().size == saved)
+    wait(4s)
+  }
+
+  // This looks at the left half of each cell, since a balloon may be swaying in the right.
+  easels = tab.downloads().map(file => Easel.of_poster(file.body, :patch))
+  for place in List.filled_by(63, i => cell(i / 7, i % 7)) {
+    for step in 0..5 {
+      point = middle_of(place).shifted(-0.1 * F64(step), 0.0)
+      expect (point, easels[0].color(point)) == (point, easels[1].color(point))
+    }
+  }
 }
