@@ -2,14 +2,14 @@
 import browser
 import math { tau }
 import ../play/point { Point, middle_of, middle_of_slot }
-import ../play/round { Round }
+import ../play/round { Round, news_seconds }
 import ../rules/game { reunion_reward }
 import ./brush { Pen, at, cream, gold, ink }
 
 pub fn draw_on_ground(pen: Pen, round: Round) {
   for news in round.news {
     :reunited(_, way) = news.what else continue
-    fading(pen, round.seconds - news.at, 3.0, _ => {
+    fading(pen, round.seconds - news.at, news_seconds, _ => {
       brush.path(pen, gold, 0.3, way.map(middle_of))
       brush.path(pen, cream, 0.1, way.map(middle_of))
     })
@@ -22,14 +22,14 @@ pub fn draw_in_air(pen: Pen, round: Round) {
     age = round.seconds - news.at
     match news.what {
       :opened(slot) => fading(pen, age, 0.7, part => scatter_seed(pen, middle_of_slot(slot), part))
-      :reunited(pair, _) => fading(pen, age, 3.0, part => {
+      :reunited(pair, _) => fading(pen, age, news_seconds, part => {
         for number in [pair.first, pair.second] {
           hearts(pen, round.walkers[number].position, part)
         }
 
         shout(pen, gold, "+{reunion_reward} tokens", tractor, part)
       })
-      :trapped(families) => fading(pen, age, 3.0, part => {
+      :trapped(families) => fading(pen, age, news_seconds, part => {
         shout(pen, cream, "Trapped!", round.walkers[families[0]].position, part)
       })
       :out_of_tokens => fading(pen, age, 1.0, part => shout(pen, cream, "No tokens", tractor, part))
@@ -40,6 +40,8 @@ pub fn draw_in_air(pen: Pen, round: Round) {
 
 // Calls `draw` with how much of its time has gone, from 0 to 1, and fades it out toward the end.
 fn fading(pen: Pen, age: F64, seconds: F64, draw: fn(F64)) {
+  require seconds <= news_seconds
+
   if age >= seconds { return }
   pen.global_alpha = min(1.0, 3.0 * (1.0 - age / seconds))
   draw(age / seconds)

@@ -17,6 +17,9 @@ const longest_tick = 0.04
 // With nobody left to save, the tractor finishes the maze this many times faster.
 const hopeless_speedup = 14.0
 
+// No piece of news takes longer than this to act out on the field.
+pub const news_seconds = 3.0
+
 pub type Stars = Int where 0 <= it <= 3
 
 pub type Happening =

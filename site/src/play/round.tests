@@ -183,6 +183,23 @@ test "however a player presses, the round ends with everyone either out or trapp
   }
 }
 
+test "once a round is over, nothing that its picture shows is still changing" {
+  seed = each(0..8)
+  var round = Round(each(:patch, :hill, :harvest), seed, is_demonstration: true)
+
+  // The player is careful for a while, and then gives up.
+  round.advance(10.0 * F64(seed))
+  round.is_demonstration = false
+  play_out(edit round, _ => {})
+
+  var later = copy round
+  later.advance(10.0)
+  expect later.game == round.game and later.news == round.news
+  expect later.walkers.map(walker => walker.position)
+    == round.walkers.map(walker => walker.position)
+  for news in round.news { expect round.seconds - news.at >= news_seconds }
+}
+
 test "only the first two fields warn of danger" {
   field = each(Field.all)
   round = Round(field, 1)
