@@ -79,10 +79,12 @@ pub fn Round.new(field: Field, seed: Int, is_demonstration: Bool = false) -> Rou
   }
 }
 
+// A round ends once the field is at rest, since its picture can be saved from then on.
 pub fn Round.is_over(self) -> Bool {
   @tractor.leg == :gone
     and @walkers.count(walker => walker.whereabouts == :out and not walker.is_moving())
       == @game.free_count()
+    and @news.all(news => @seconds - news.at >= news_seconds)
 }
 
 // One star is for getting anyone out, two for everyone, and three if they're all reunited too.
