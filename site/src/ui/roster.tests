@@ -49,3 +49,15 @@ test "the first field waits for a newcomer to press" {
   wait(1s)
   expect purse(tab) == "2 tokens"
 }
+
+test "a player with no tokens isn't told to wait for a gold wall" {
+  tab = open_field(:patch)
+
+  // The last press comes while the tractor turns onto the next row.
+  for pause in [8.7s, 1.1s, 3s] {
+    wait(pause)
+    tab.press("space")
+  }
+
+  expect purse(tab) == "0 tokens" and remark(tab) == "You have no tokens left."
+}
