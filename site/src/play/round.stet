@@ -154,6 +154,16 @@ pub fn Round.press(edit self) {
     @game.plan.first() == :opening
   }
 
+  // Whatever the player is told about a press is true.
+  claim every i in old @news.size..@news.size {
+    match @news[i].what {
+      :opened(slot) => gold == slot
+      :out_of_tokens => old @game.tokens == 0
+      :out_of_reach => gold is none and old @game.tokens > 0
+      else => false
+    }
+  }
+
   if @target() is some(slot) {
     if @lesson.take() is some(learned) { @taught.push(learned) }
     @report(if @game.press() { :opened(slot) } else { :out_of_tokens })
