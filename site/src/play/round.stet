@@ -169,7 +169,7 @@ pub fn Round.press(edit self) {
     @report(if @game.press() { :opened(slot) } else { :out_of_tokens })
     @outlooks = survey(@game)
   } else if not @game.maze.is_finished() and not @game.plan.has(:opening) {
-    @report(:out_of_reach)
+    @report(if @game.tokens == 0 { :out_of_tokens } else { :out_of_reach })
   }
 }
 
