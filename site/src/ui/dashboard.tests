@@ -72,6 +72,23 @@ test "hurrying lasts only while it's held" {
   expect tab.is_visible("Row 4 of 9")
 }
 
+test "F goes on hurrying when the mouse crosses the button" {
+  tab = open_field(:patch)
+  tab.key_down("f")
+  tab.hover("Hold to hurry")
+  tab.hover("Skip the wall")
+  wait(4s)
+  expect tab.is_visible("Row 4 of 9")
+}
+
+test "Enter holds down the button that hurries" {
+  tab = open_field(:patch)
+  tab.focus("Hold to hurry")
+  tab.key_down("enter")
+  wait(4s)
+  expect tab.is_visible("Row 4 of 9")
+}
+
 test "a page that stalls loses time, so that no wall is sown unseen" {
   tab = open_field(:patch)
   wait(5.8s)
