@@ -1,6 +1,7 @@
 // In Pumpkin Patch, the tractor starts on row 2 after 5 seconds, and passes a slot every 0.56.
 // At 7 seconds it's at slot 3, which is the wall between the Abaras and the Brennans.
-import test_tabs { TestColor, css, wait }
+import random
+import test_tabs { BrowserTab, TestColor, css, wait }
 import ../looking { Easel, open_field, open_pause_menu, purse }
 import ../play/point { Point }
 
@@ -87,6 +88,57 @@ test "Enter holds down the button that hurries" {
   tab.key_down("enter")
   wait(4s)
   expect tab.is_visible("Row 4 of 9")
+}
+
+type Grip = f_key | enter_key | mouse | finger
+
+fn take_hold(tab: BrowserTab, grip: Grip) {
+  match grip {
+    :f_key => tab.key_down("f")
+    :enter_key => {
+      tab.focus("Hold to hurry")
+      tab.key_down("enter")
+    }
+    :mouse => {
+      tab.hover("Hold to hurry")
+      tab.pointer_down()
+    }
+    :finger => tab.finger_down("Hold to hurry", 20.0, 20.0)
+  }
+}
+
+// Enter and the mouse move off the button before they're let go.
+fn let_go(tab: BrowserTab, grip: Grip) {
+  match grip {
+    :f_key => tab.key_up("f")
+    :enter_key => {
+      tab.focus("Skip the wall")
+      tab.key_up("enter")
+    }
+    :mouse => {
+      tab.point_at(css(".purse"), 20.0, 20.0)
+      tab.pointer_up()
+    }
+    :finger => tab.finger_up()
+  }
+}
+
+test "the tractor hurries exactly while a key or a pointer is holding it" {
+  set_time_limit(120s)
+  tab = open_field(:patch)
+  var held = Set<Grip>(), rng = random.new(each(0..3))
+  for _ in 0..30 {
+    // With at most two down at once, there are many moments when the last one lets go.
+    grip = if held.size == 2 { held.keys()[rng.below(2)] } else { Grip.all[rng.below(4)] }
+    if held.swap_remove(grip) {
+      let_go(tab, grip)
+    } else {
+      held.add(grip)
+      take_hold(tab, grip)
+    }
+
+    expect (held, tab.attribute("Hold to hurry", "aria-pressed") == "true") == (held, held.size > 0)
+  }
 }
 
 test "a page that stalls loses time, so that no wall is sown unseen" {
