@@ -53,10 +53,11 @@ view Pedals() {
     class="hurry"
     aria-label="Hold to hurry"
     aria-pressed={session.is_hurrying}
-    on.pointerdown={session.hurry(true)}
-    on.pointerup={session.hurry(false)}
-    on.pointerleave={session.hurry(false)}
-    on.pointercancel={session.hurry(false)}
+    on.keydown.enter={session.hurry(:key(event.code))}
+    on.pointerdown={if event.button == 0 { session.hurry(:pointer(event.id)) }}
+    on.pointerup={session.let_go(:pointer(event.id))}
+    on.pointerleave={session.let_go(:pointer(event.id))}
+    on.pointercancel={session.let_go(:pointer(event.id))}
   >
     "Hold to hurry" <KeyCaps keys="f"/>
   </button>

@@ -29,12 +29,10 @@ pub fn key_down(event: KeyEvent) {
   if event.repeat { return }
   match order {
     :press => session.press()
-    :hurry => session.hurry(true)
+    :hurry => session.hurry(:key(event.code))
     :pause => session.pause()
     :resume => session.resume()
   }
 }
 
-pub fn key_up(event: KeyEvent) {
-  if event.key.lower_ascii() == "f" or event.code == "KeyF" { session.hurry(false) }
-}
+pub fn key_up(event: KeyEvent) { session.let_go(:key(event.code)) }

@@ -12,10 +12,14 @@ const slow_speed = 0.6
 
 pub type Phase = choosing | playing | paused | over
 
+// Several of these can be holding to hurry at once, and each lets go by itself.
+pub type Holder = key(code: Text) | pointer(id: Int)
+
 pub var phase = Phase.choosing
 pub var round = demonstration()
-pub var is_hurrying = false
+var holders = Set<Holder>()
 
+pub live is_hurrying = not @holders.is_empty()
 live speed = if @is_hurrying { hurried_speed } else if settings.is_slow { slow_speed } else { 1.0 }
 
 // The last wall settles the stars, and from then on there's no way to leave that loses them.
@@ -45,7 +49,7 @@ pub fn start_over() { begin(@round.field, @round.seed) }
 fn begin(field: Field, seed: Int) {
   @round = Round(field, seed)
   @phase = :playing
-  @is_hurrying = false
+  @holders.clear()
 }
 
 pub fn leave() {
@@ -60,11 +64,15 @@ pub fn press() {
   announce_news(heard)
 }
 
-pub fn hurry(is_held: Bool) { @is_hurrying = is_held and @phase == :playing }
+pub fn hurry(holder: Holder) {
+  if @phase == :playing { @holders.add(holder) }
+}
+
+pub fn let_go(holder: Holder) { _ = @holders.swap_remove(holder) }
 
 pub fn pause() {
   if @phase == :playing { @phase = :paused }
-  @is_hurrying = false
+  @holders.clear()
 }
 
 pub fn resume() {
