@@ -23,21 +23,17 @@ FLAGS = """--headless --no-sandbox --disable-background-networking --remote-debu
     --enable-unsafe-swiftshader --ignore-gpu-blocklist --enable-gpu-rasterization""".split()
 
 # Reading the canvas itself could move it off the GPU, so this reads a copy.
-SHOWS_CORN_AND_SOIL = """(() => {
-  const canvas = document.querySelector("canvas");
-  if (!canvas) return false;
+SAMPLES = """(canvas => {
   const pen = new OffscreenCanvas(canvas.width, canvas.height).getContext("2d");
   pen.drawImage(canvas, 0, 0);
-  const samples = pen.getImageData(0, 0, canvas.width, canvas.height).data;
-  const leaf = [0x51, 0x94, 0x34], soil = [0x6b, 0x46, 0x2d];
-  return [leaf, soil].every(color => {
-    let count = 0;
-    for (let at = 0; at < samples.length; at += 4) {
-      if (color.every((sample, i) => Math.abs(samples[at + i] - sample) < 8)) count += 1;
-    }
-    return count > 300;
-  });
-})()"""
+  return pen.getImageData(0, 0, canvas.width, canvas.height).data;
+})(document.querySelector("canvas"))"""
+
+# With reduced motion the demonstration holds still. Chromium may come back with another renderer,
+# which shades the edges of shapes a little differently.
+IS_DRAWN = f"(window.before = {SAMPLES}).some(sample => sample > 0)"
+IS_AS_BEFORE = f"""{SAMPLES}.filter((sample, i) => Math.abs(sample - before[i]) > 64).length
+  < before.length / 1000"""
 
 WATCH_FOR_RESET = """document.querySelector("canvas")
   .addEventListener("contextrestored", () => window.wasReset = true)"""
@@ -92,14 +88,14 @@ def skip(reason):
 
 def check(browser, url):
     tab = browser.open_tab(url)
-    if not browser.becomes_true(tab, SHOWS_CORN_AND_SOIL):
+    if not browser.becomes_true(tab, IS_DRAWN):
         sys.exit("The maze was never drawn.")
     browser.evaluate(tab, WATCH_FOR_RESET)
     browser.call("Browser.crashGpuProcess")
     if not browser.becomes_true(tab, "window.wasReset"):
         skip("This Chromium didn't lose its canvas.")
-    if not browser.becomes_true(tab, SHOWS_CORN_AND_SOIL):
-        sys.exit("The corn and the soil didn't come back after the reset.")
+    if not browser.becomes_true(tab, IS_AS_BEFORE):
+        sys.exit("The canvas doesn't show what it did before the reset.")
 
 
 def main():
