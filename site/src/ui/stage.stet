@@ -7,6 +7,9 @@ import ./session
 // A stalled page loses time, so that the tractor can't leap past a wall unseen.
 const longest_frame_seconds = 0.25
 
+// When a browser's graphics are reset, it wipes every canvas, including those that a scene keeps.
+var was_wiped = false
+
 pub view Stage() {
   <canvas
     role="img"
@@ -18,10 +21,11 @@ pub view Stage() {
 
 fn animate(canvas: HTMLCanvasElement) {
   pen = canvas.get_context("2d") else return
+  canvas.on_contextrestored(_ => @was_wiped = true)
   var scene = fit(canvas)
   var last_frame = await Window.next_frame()
   loop {
-    if scene.layout != layout_of(canvas) { scene = fit(canvas) }
+    if @was_wiped or scene.layout != layout_of(canvas) { scene = fit(canvas) }
     scene.draw(pen, session.round)
     now = await Window.next_frame()
     session.advance(min((now - last_frame) / 1000.0, longest_frame_seconds))
@@ -30,6 +34,7 @@ fn animate(canvas: HTMLCanvasElement) {
 }
 
 fn fit(canvas: HTMLCanvasElement) -> Scene {
+  @was_wiped = false
   layout = layout_of(canvas)
   canvas.width = layout.width
   canvas.height = layout.height
