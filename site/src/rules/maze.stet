@@ -61,6 +61,23 @@ pub fn Maze.slot_of(self, turn: Size) -> Slot {
   Slot { row, place: if runs_rightward(row) { along } else { @slots_per_row() - 1 - along } }
 }
 
+// The tractor sweeps back and forth. It starts at the left, passes each slot of a row in turn, and
+// begins the next row at the end where it finished this one.
+pub proof fn sweeps_back_and_forth(maze: Maze, slot: Slot) {
+  require 0 <= slot.row < maze.rows and 0 <= slot.place < maze.slots_per_row()
+
+  spec ahead = slot.place + if slot.row % 2 == 0 { 1 } else { -1 }
+  spec next = if 0 <= ahead < maze.slots_per_row() {
+    Slot { row: slot.row, place: ahead }
+  } else {
+    Slot { row: slot.row + 1, place: slot.place }
+  }
+
+  claim maze.turn_of(Slot { row: 0, place: 0 }) == 0
+  claim maze.turn_of(next) == maze.turn_of(slot) + 1
+  claim maze.at(slot) == maze.sown.get(maze.turn_of(slot))
+}
+
 // This is none until the tractor has passed the slot.
 pub fn Maze.at(self, slot: Slot) -> Sowing? {
   if not (0 <= slot.row < @rows and 0 <= slot.place < @slots_per_row()) { return none }
@@ -71,6 +88,12 @@ pub fn Maze.has(self, cell: Cell) -> Bool { 0 <= cell.row <= @rows and 0 <= cell
 
 // A cell is planted once every side of it is settled. The others make up the unplanted edge.
 pub fn Maze.is_planted(self, cell: Cell) -> Bool {
+  claim if @has(cell) and cell.row < @rows {
+    result == every next in cell.neighbors() {
+      if @has(next) and slot_between(cell, next) is some(side) { @at(side) is not none }
+    }
+  }
+
   claim if @has(cell) and cell.row < @finished_rows() { result }
   claim if cell.row > @finished_rows() or cell.row == @rows { not result }
 
