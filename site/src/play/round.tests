@@ -114,6 +114,32 @@ test "no family is ever shown in the corn, even between cells" {
   })
 }
 
+fn cell_under(point: Point) -> Cell {
+  (some(row), some(column)) =
+    (point.y.floor().to_int(), point.x.floor().to_int()) else panic("the point is nowhere")
+  Cell { row, column }
+}
+
+// The claims are about the game's routes, and would let a family be shown anywhere.
+test "however a player presses, a family is seen to cross only its gate, a passage or the track" {
+  seed = each(0..4)
+  var round = Round(each(Field.all), seed), rng = random.new(seed)
+  while not round.is_over() {
+    before = round.walkers.map(walker => cell_under(walker.position))
+    round.advance(0.1)
+    expect round.seconds < 400.0
+    for number, from in before {
+      (maze, to) = (round.game.maze, cell_under(round.walkers[number].position))
+      is_entering = not maze.has(from) and to == round.game.families[number].gate()
+      is_out = min(from.row, to.row) >= maze.rows
+      expect to == from or maze.joins(from, to) or is_entering or is_out
+    }
+
+    is_careful = rng.chance(0.5) and advice.should_press(round.game)
+    if is_careful or round.lesson is not none or rng.chance(0.003) { round.press() }
+  }
+}
+
 test "the coach waits for a rescue and then for a reunion, and after that for nothing" {
   var round = Round(:furrow, 11)
   for lesson in [Lesson.rescue, Lesson.reunion] {
