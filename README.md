@@ -9,13 +9,25 @@ It's written in Stet, whose pages are experimental. It has been tried only in Ch
     stet prove
     stet release        # writes the site to site/dist
 
+## Questions for the owner
+
+The brief doesn't settle these, and each can cost a player something.
+
+1. **Should a round, or a finished maze that hasn't been saved, outlast a reload?** Today only the stars and the switches do, and no button asks before it gives up a round. The page could ask, or keep the last maze.
+2. **Should a press count while the tractor turns?** Today it's refused, at no cost, so a row's first wall is gold for just one pass, of 0.4 to 0.62 seconds. It could turn gold during the turn.
+3. **Should a press that's a moment late be forgiven?** Today it spends a token on the next wall if that's gold, and its message replaces the news of who was trapped. The page could ignore it, since a sown wall can't be taken back.
+4. **Should a wall stay gold during a pause?** Today it does, to show what's next, but a tap on it does nothing. The tap could resume and press.
+5. **Should hurrying slow down on a page that stalls?** Today one long frame can then sow up to three slots, so a wall can go by without being shown gold. A limit on each frame would make hurrying slower on a slow device.
+6. **Should a family that's still outside its gate count toward a reunion?** Today it does, and the tokens are paid at once. They could wait until it's inside.
+
 ## How to play
 
 - **Press Space, or tap the field,** to skip the wall that's gold. That costs a token, and you start with two.
 - **Reunite two groups,** by connecting their passages, to earn two tokens. The best openings rescue and reunite at once. If you run out, the planter may make a reunion for you.
 - **Hold F** to hurry, and press **P** to pause. There's a switch for a slower tractor.
-- A field gives a star for getting someone out, two for everyone, and three if they all end up in one group. Your browser remembers your best.
+- A field gives a star for getting someone out, two for everyone, and three if they all end up in one group. Your browser remembers your best, as soon as the last wall is sown.
 - **Save the maze** gives you a picture of the finished field, with everyone's route.
+- A button that gives up a round does nothing for its first second, in case you were pressing for a wall.
 
 The first field coaches you, the second still warns you, and the third only colors the passages. After that you trace them yourself. The Wild Field is new each time.
 
@@ -26,8 +38,10 @@ The first field coaches you, the second still warns you, and the third only colo
 These hold for every maze, and every order of presses, steps and frames.
 
 - **A family is declared trapped exactly when no passage connects it to the unplanted edge.** That holds after every wall, and not just after every row, and it covers the word "Trapped" that the roster is given.
+- A cell is planted exactly when the tractor has passed every side that it shares with another. The tractor passes the slots of each row in turn, and starts the next row at the end where it finished.
 - **Each opening removes one wall and costs one token.** A press skips the gold wall and no other. If no wall is gold, it changes neither the plan nor the tokens.
 - A wall is gold exactly when you have a token, the tractor is driving along a row, and that wall is the next to be sown, with at most one gap before it. So a press is refused while the tractor turns, even if the row begins with a wall.
+- What a press reports is true. You're told to wait for a gold wall only if you have a token, and that you have none only if that's so. A refused press may report nothing, and the wording is only tested.
 - **Families never walk through corn.** Every step of every route goes to a neighboring cell, through a place that the tractor has passed and left open. No step is ever rubbed out.
 - **Planted rows never change.** The tractor only adds to the maze, and what it adds is the next item of its plan.
 - Unless you press, nothing that's in the plan is altered, and no token is spent. A new row goes after what's already there. The demonstration on the first screen makes its own presses.
@@ -41,7 +55,8 @@ These hold for every maze, and every order of presses, steps and frames.
 ### Where the proofs stop
 
 - They're about a `Round`, which is what the page presses and advances. Passing a key or a tap on to it is only tested. The page passes none on while it's paused, though a wall may still be gold.
-- They rest on a few short definitions in `rules/maze.stet`. The order in which the tractor passes the slots is tested. So is just when a cell of the row that's being sown counts as planted. Both are tried on examples and against a separate flood fill.
+- They rest on a few short definitions in `rules/maze.stet`. Claims there say what each means, and they're also tried on examples and against a separate flood fill.
+- They'd still hold if the tractor or the families never moved, or if a family were drawn away from its route. Only tests rule those out.
 - That a field which passes its rehearsal can be won in real time is only tested, on the six set fields and 25 wild ones. Nothing proves that the search for such a seed ends. The proof that the page uses that seed rests on Stet's experimental model of a page.
 - A claim says nothing about a call that panics or never ends. That a round always ends, with every free family out, is only tested.
 
@@ -52,11 +67,12 @@ A step that a family has planned must be allowed, a free or reunited family's wa
 ### Only tested
 
 - That the canvas shows what the rules say: the walls, the hedge and its gates, the plan in both directions, the gold wall, the openings and the colors. That the panel does too.
-- That families stay out of the corn as they glide between cells, and that the news names each trapped family once.
-- That each wall is gold for a whole pass before it's sown, as long as you have a token and anyone is still free. That a page which stalls loses time, so the tractor doesn't leap ahead.
-- The controls, the warnings, the coach's lessons and what the browser remembers.
+- That families stay out of the corn and the hedge as they glide between cells, and that the news names each trapped family once.
+- That each wall is gold for a whole pass before it's sown, as long as you have a token and anyone is still free. That a page which stalls loses time, so the tractor doesn't leap past a wall unless you're hurrying.
+- The controls, the warnings, the coach's lessons and what the browser remembers. That a finished maze's stars are in the records is tested after every event of every page test.
+- That the canvas comes back after the browser's graphics are reset. That's `test/graphics_reset.py`, which needs Python and `stet test --scripts`.
 - The routes on the finished maze, step by step, for families that got out and for those that didn't.
-- The saved picture. It's decoded, and its walls, its routes and the colors of its key are compared with the round that was played.
+- The saved picture. It's decoded, and its walls, its routes and the colors of its key are compared with the round that was played. It can't be saved until the field is at rest.
 
 Nothing tests how the sounds sound, or the words that are painted on the canvas and the picture.
 

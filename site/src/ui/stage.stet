@@ -4,7 +4,7 @@ import ../draw/layout { Layout }
 import ../draw/scene { Scene }
 import ./session
 
-// A stalled page loses time, so that the tractor can't leap past a wall unseen.
+// A stalled page loses time, so that at its usual speed the tractor can't leap past a wall unseen.
 const longest_frame_seconds = 0.25
 
 // When a browser's graphics are reset, it wipes every canvas, including those that a scene keeps.
