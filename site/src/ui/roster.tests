@@ -61,3 +61,24 @@ test "a player with no tokens isn't told to wait for a gold wall" {
 
   expect purse(tab) == "0 tokens" and remark(tab) == "You have no tokens left."
 }
+
+test "a press that's refused just after a trapping leaves that news up" {
+  tab = open_field(:patch)
+  wait(7.45s)
+  tab.press("space")
+  for pause in [150ms, 3.4s] {
+    wait(pause)
+    expect remark(tab) == "The Abaras are trapped." and purse(tab) == "2 tokens"
+  }
+}
+
+test "a press that skips a wall just after a trapping leaves that news up" {
+  tab = open_field(:harvest)
+  wait(12.4s)
+  expect tab.count(css(".skip.ready")) == 1
+  tab.press("space")
+  for pause in [200ms, 3.4s] {
+    wait(pause)
+    expect purse(tab) == "1 token" and remark(tab) == "The Castillos are trapped."
+  }
+}
