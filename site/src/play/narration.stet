@@ -23,21 +23,10 @@ pub fn commentary(round: Round) -> Remark {
     }
   }
 
+  if round.news_on_show() is some(what) { return describe(what) }
   in_danger = round.families_where(number => round.warns_of(number))
-  if round.news.last() is some(news)
-      and round.seconds - news.at < shelf_life(news.what, in_danger.is_empty()) {
-    return describe(news.what)
-  }
-
   if in_danger.is_empty() { return Remark { text: small_talk(round) } }
   Remark { text: "This row would seal in the {surnames(in_danger)}!", tone: :urgent }
-}
-
-// For how many seconds a piece of news is shown.
-table shelf_life(what: Happening, is_quiet: Bool) -> F64 {
-  :out_of_reach or :opened(_) | _     => 1.5
-  _                           | false => 2.0
-  _                           | true  => 5.0
 }
 
 fn describe(what: Happening) -> Remark {

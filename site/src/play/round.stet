@@ -41,6 +41,8 @@ pub type Round {
   pub readonly seconds: F64 = 0.0,
   pub readonly last_sown_at: F64 = 0.0,
   pub readonly news: List<News> = [],
+  // The last piece of news that was put into words.
+  bulletin: News? = none,
   // While there's a lesson, the tractor waits beside its wall for a press.
   pub readonly lesson: Lesson? = none,
   taught: List<Lesson> = [],
@@ -102,6 +104,21 @@ pub fn Round.stars(self) -> Stars {
 // Whether the player is told that the plan would seal this family in.
 pub fn Round.warns_of(self, number: Int) -> Bool {
   @field.help is :coach | :warnings and @outlooks[number].is_threatened
+}
+
+// The news that the player is being told now. A lesson comes before any news.
+pub fn Round.news_on_show(self) -> Happening? {
+  if @lesson is not none { return none }
+  news = try @bulletin
+  is_quiet = @families_where(number => @warns_of(number)).is_empty()
+  if @seconds - news.at < shelf_life(news.what, is_quiet) { news.what } else { none }
+}
+
+// For how many seconds a piece of news is shown.
+table shelf_life(what: Happening, is_quiet: Bool) -> F64 {
+  :out_of_reach or :opened(_) | _     => 1.5
+  _                           | false => 2.0
+  _                           | true  => 5.0
 }
 
 // Where an item of the plan will be sown.
@@ -263,4 +280,8 @@ fn Round.bring_together(edit self, pair: Reunion) {
   @report(:reunited(pair, way))
 }
 
-fn Round.report(edit self, take what: Happening) { @news.push(News { what, at: @seconds }) }
+fn Round.report(edit self, take what: Happening) {
+  news = News { what, at: @seconds }
+  @bulletin = news
+  @news.push(news)
+}
