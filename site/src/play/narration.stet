@@ -24,7 +24,7 @@ pub fn commentary(round: Round) -> Remark {
   }
 
   if round.news_on_show() is some(what) { return describe(what) }
-  in_danger = round.families_where(number => round.warns_of(number))
+  in_danger = round.in_danger()
   if in_danger.is_empty() { return Remark { text: small_talk(round) } }
   Remark { text: "This row would seal in the {surnames(in_danger)}!", tone: :urgent }
 }

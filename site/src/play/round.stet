@@ -62,6 +62,12 @@ pub type Round {
   }
   // Without a press from the player, the tractor sows just what it showed, and no token is spent.
   claim every method except [press] { @is_demonstration or @game.kept_to_plan(old @game) }
+  // Only a trapping or a reunion is told as time passes, so a press's words never turn up later.
+  claim every method except [press, report] {
+    @is_demonstration
+      or identical(@bulletin, old @bulletin)
+      or @bulletin?.what is some(:trapped(_) | :reunited(_, _))
+  }
 
 pub fn Round.new(field: Field, seed: Int, is_demonstration: Bool = false) -> Round {
   claim result.field == field and result.seed == seed
@@ -106,11 +112,13 @@ pub fn Round.warns_of(self, number: Int) -> Bool {
   @field.help is :coach | :warnings and @outlooks[number].is_threatened
 }
 
+pub fn Round.in_danger(self) -> List<Int> { @families_where(number => @warns_of(number)) }
+
 // The news that the player is being told now. A lesson comes before any news.
 pub fn Round.news_on_show(self) -> Happening? {
   if @lesson is not none { return none }
   news = try @bulletin
-  is_quiet = @families_where(number => @warns_of(number)).is_empty()
+  is_quiet = @in_danger().is_empty()
   if @seconds - news.at < shelf_life(news.what, is_quiet) { news.what } else { none }
 }
 
@@ -180,6 +188,15 @@ pub fn Round.press(edit self) {
       else => false
     }
   }
+
+  // What a press reports is put into words at once, unless that would hide the news of a trapping.
+  claim if @news.size == old @news.size or old @news_on_show() is some(:trapped(_)) {
+    identical(@bulletin, old @bulletin)
+  } else {
+    identical(@bulletin, @news.last())
+  }
+
+  claim identical(@seconds, old @seconds)
 
   if @target() is some(slot) {
     if @lesson.take() is some(learned) { @taught.push(learned) }
