@@ -15,7 +15,7 @@ The brief doesn't settle these, and each can cost a player something.
 
 1. **Should a round, or a finished maze that hasn't been saved, outlast a reload?** Today only the stars and the switches do, and no button asks before it gives up a round. The page could ask, or keep the last maze.
 2. **Should a press count while the tractor turns?** Today it's refused, at no cost, so a row's first wall is gold for just one pass, of 0.4 to 0.62 seconds. It could turn gold during the turn.
-3. **Should a press that's a moment late be forgiven?** Today it spends a token on the next wall if that's gold, and its message replaces the news of who was trapped. The page could ignore it, since a sown wall can't be taken back.
+3. **Should a press that's a moment late be forgiven?** Today it spends a token on the next wall if that's gold. The page could ignore it, since a sown wall can't be taken back.
 4. **Should a wall stay gold during a pause?** Today it does, to show what's next, but a tap on it does nothing. The tap could resume and press.
 5. **Should hurrying slow down on a page that stalls?** Today one long frame can then sow up to three slots, so a wall can go by without being shown gold. A limit on each frame would make hurrying slower on a slow device.
 6. **Should a family that's still outside its gate count toward a reunion?** Today it does, and the tokens are paid at once. They could wait until it's inside.
@@ -42,6 +42,7 @@ These hold for every maze, and every order of presses, steps and frames.
 - **Each opening removes one wall and costs one token.** A press skips the gold wall and no other. If no wall is gold, it changes neither the plan nor the tokens.
 - A wall is gold exactly when you have a token, the tractor is driving along a row, and that wall is the next to be sown, with at most one gap before it. So a press is refused while the tractor turns, even if the row begins with a wall.
 - What a press reports is true. You're told to wait for a gold wall only if you have a token, and that you have none only if that's so. A refused press may report nothing, and the wording is only tested.
+- **What a press reports never hides the news of a trapping.** While that news is on show, a press neither replaces it nor changes its age, and the press's words aren't shown later. At any other time they become the latest news at once. How long each piece of news stays on show is only tested.
 - **Families never walk through corn.** Every step of every route goes to a neighboring cell, through a place that the tractor has passed and left open. No step is ever rubbed out.
 - **Planted rows never change.** The tractor only adds to the maze, and what it adds is the next item of its plan.
 - Unless you press, nothing that's in the plan is altered, and no token is spent. A new row goes after what's already there. The demonstration on the first screen makes its own presses.
@@ -81,6 +82,7 @@ Nothing tests how the sounds sound, or the words that are painted on the canvas 
 - The unplanted edge is every cell that has a side which the tractor hasn't passed. Once the maze is finished, it's the track beyond the last row.
 - Gates are one-way, so a gate is never a way out.
 - A group is all the families that passages connect. A family that's waiting outside counts as being in the cell at its gate.
+- The news of a trapping stays on the line for five seconds of the round, or two while a family is being warned of. A later trapping, reunion or lesson may replace it, and a press after that gets its words as usual. A press that gets none still sounds, and is still acted out on the field, where "No tokens" floats above the tractor.
 - A reunion pays two tokens. If it paid one, it could only refund the opening that made it.
 
 ## The code

@@ -198,12 +198,14 @@ pub fn Round.press(edit self) {
 
   claim identical(@seconds, old @seconds)
 
+  // This comes first, since the press may end a lesson or a warning that had replaced the news.
+  is_told = @news_on_show() is not some(:trapped(_))
   if @target() is some(slot) {
     if @lesson.take() is some(learned) { @taught.push(learned) }
-    @report(if @game.press() { :opened(slot) } else { :out_of_tokens })
+    @report(if @game.press() { :opened(slot) } else { :out_of_tokens }, is_told)
     @outlooks = survey(@game)
   } else if not @game.maze.is_finished() and not @game.plan.has(:opening) {
-    @report(if @game.tokens == 0 { :out_of_tokens } else { :out_of_reach })
+    @report(if @game.tokens == 0 { :out_of_tokens } else { :out_of_reach }, is_told)
   }
 }
 
@@ -297,8 +299,9 @@ fn Round.bring_together(edit self, pair: Reunion) {
   @report(:reunited(pair, way))
 }
 
-fn Round.report(edit self, take what: Happening) {
+// News that isn't told in words is still sounded and acted out.
+fn Round.report(edit self, take what: Happening, is_told: Bool = true) {
   news = News { what, at: @seconds }
-  @bulletin = news
+  if is_told { @bulletin = news }
   @news.push(news)
 }
