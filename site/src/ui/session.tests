@@ -1,7 +1,6 @@
-// The panel sometimes changes by itself, while a press that was meant for a wall is on its way.
-// That press could land on any of the new buttons.
 import test_tabs { BrowserTab, becomes_true, css, wait }
-import ../looking { open_field, purse, start_first_field }
+import ../looking { Easel, hex, open_field, purse, start_first_field }
+import ../play/point { Point }
 
 with test_tabs
 
@@ -12,6 +11,8 @@ fn hit_button(tab: BrowserTab, number: Int) {
   tab.pointer_up()
 }
 
+// The panel sometimes changes by itself, while a press that was meant for a wall is on its way.
+// That press could land on any of the new buttons.
 test "for a moment after a round ends, no button gives up its maze" {
   set_time_limit(120s)
   tab = if each(true, false) { start_first_field(is_perfect: true) } else { open_field(:patch) }
@@ -44,4 +45,62 @@ test "for a moment after the page pauses itself, no button gives up the round" {
 
   // The first button is Resume, which works at once.
   expect tab.is_visible("Pause")
+}
+
+// At 7 seconds in Pumpkin Patch, the gold wall is a quarter of a second from sealing the Abaras in.
+fn open_at_last_chance() -> BrowserTab {
+  tab = open_field(:patch)
+  wait(7s)
+  tab
+}
+
+fn is_last_chance_gold(tab: BrowserTab) -> Bool {
+  hex(Easel(tab, :patch).color(Point { x: 2.0, y: 2.5 })) == "#ffc933"
+}
+
+fn trapped(tab: BrowserTab) -> List<Text> { tab.texts(css(".roster .tone-bad strong")) }
+
+test "a tap on the field resumes, and leaves time to skip the wall that was gold" {
+  tab = open_at_last_chance()
+  tab.click("Pause")
+  wait(10s)
+  expect is_last_chance_gold(tab)
+  tab.tap(css("canvas"))
+  expect tab.is_visible("Pause") and purse(tab) == "2 tokens"
+  wait(800ms)
+  expect is_last_chance_gold(tab)
+  tab.tap(css("canvas"))
+  expect purse(tab) == "1 token"
+  wait(1s)
+  expect tab.is_visible("The Abaras and Brennans are reunited. You earn 2 tokens!")
+  expect purse(tab) == "3 tokens"
+}
+
+test "a player who comes back to the tab has a second, even if they hurry" {
+  tab = open_at_last_chance()
+  tab.hide()
+  wait(3s)
+  tab.show()
+  tab.click("Resume")
+  tab.key_down("f")
+  wait(800ms)
+  expect trapped(tab).is_empty()
+  wait(600ms)
+  expect trapped(tab) == ["The Abaras"]
+}
+
+test "Space resumes when no button has the focus, and spends nothing while it's held" {
+  tab = open_at_last_chance()
+  tab.click("Pause")
+  tab.click(css("h1"))
+  expect not tab.is_focused("Resume")
+  tab.key_down("space")
+  expect tab.is_visible("Pause") and purse(tab) == "2 tokens"
+  for _ in 0..8 {
+    wait(200ms)
+    tab.key_repeat("space")
+  }
+
+  tab.key_up("space")
+  expect tab.is_visible("Pause") and purse(tab) == "2 tokens"
 }
