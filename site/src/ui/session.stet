@@ -71,11 +71,15 @@ pub fn hurry(holder: Holder) {
 pub fn let_go(holder: Holder) { _ = @holders.swap_remove(holder) }
 
 pub fn pause() {
+  claim identical(@round, old @round)
+
   if @phase == :playing { @phase = :paused }
   @holders.clear()
 }
 
 pub fn resume() {
+  claim identical(@round, old @round)
+
   if @phase == :paused { @phase = :playing }
 }
 

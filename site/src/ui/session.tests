@@ -1,5 +1,5 @@
 import test_tabs { BrowserTab, becomes_true, css, wait }
-import ../looking { Easel, hex, open_field, purse, start_first_field }
+import ../looking { Easel, hex, open_field, open_pause_menu, purse, start_first_field }
 import ../play/point { Point }
 
 with test_tabs
@@ -103,4 +103,72 @@ test "Space resumes when no button has the focus, and spends nothing while it's 
 
   tab.key_up("space")
   expect tab.is_visible("Pause") and purse(tab) == "2 tokens"
+}
+
+type WayBack = click_resume | space_on_resume | enter_on_resume | p_key | space_key | tap | click
+
+fn come_back(tab: BrowserTab, way: WayBack) {
+  match way {
+    :click_resume => tab.click("Resume")
+    :space_on_resume => tab.press_in("Resume", "space")
+    :enter_on_resume => tab.press_in("Resume", "enter")
+    :p_key => tab.press("p")
+    :space_key => {
+      tab.click(css(".purse"))
+      tab.press("space")
+    }
+    :tap => tab.tap(css("canvas"))
+    :click => tab.click(css("canvas"))
+  }
+}
+
+type WayOut = click_pause | p_key | leave_tab
+
+fn step_out(tab: BrowserTab, way: WayOut) {
+  match way {
+    :click_pause => tab.click("Pause")
+    :p_key => tab.press("p")
+    :leave_tab => {
+      tab.hide()
+      tab.show()
+    }
+  }
+
+  expect tab.is_visible("Resume")
+}
+
+// The column has the time that the tractor takes to get from the last chance to the trapping.
+table Gear | time_left: Duration {
+  usual    | 240ms
+  hurried  | 69ms
+  slow     | 400ms
+}
+
+test "however a player pauses and resumes, the tractor stands for a second and then drives on" {
+  set_time_limit(120s)
+  gear = each(Gear.all)
+  tab = open_at_last_chance()
+  for i, way in WayBack.all {
+    step_out(tab, WayOut.all[(i + Int(gear)) % 3])
+    if tab.is_checked("Slow tractor") != (gear == :slow) { tab.click("Slow tractor") }
+
+    // Each resume comes at another point between two frames, and every other second is cut short.
+    wait(130ms)
+    come_back(tab, way)
+    if gear == :hurried { tab.key_down("f") }
+    wait(if i % 2 == 0 { 1s } else { 600ms })
+    expect (way, tab.is_visible("Pause"), purse(tab)) == (way, true, "2 tokens")
+    expect (way, is_last_chance_gold(tab), trapped(tab).size) == (way, true, 0)
+    if gear == :hurried { tab.key_up("f") }
+  }
+
+  // The tractor has just as far to go as it had before all that.
+  tab.set_frame_rate(25)
+  open_pause_menu(tab)
+  tab.click("Resume")
+  if gear == :hurried { tab.key_down("f") }
+  wait(1s + gear.time_left - 50ms)
+  expect trapped(tab).is_empty()
+  wait(100ms)
+  expect trapped(tab) == ["The Abaras"] and Easel(tab, :patch).row(2) == ".|-|..-|-.-|."
 }
