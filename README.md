@@ -16,15 +16,15 @@ The brief doesn't settle these, and each can cost a player something.
 1. **Should a round, or a finished maze that hasn't been saved, outlast a reload?** Today only the stars and the switches do, and no button asks before it gives up a round. The page could ask, or keep the last maze.
 2. **Should a press count while the tractor turns?** Today it's refused, at no cost, so a row's first wall is gold for just one pass, of 0.4 to 0.62 seconds. It could turn gold during the turn.
 3. **Should a press that's a moment late be forgiven?** Today it spends a token on the next wall if that's gold. The page could ignore it, since a sown wall can't be taken back.
-4. **Should a wall stay gold during a pause?** Today it does, to show what's next, but a tap on it does nothing. The tap could resume and press.
-5. **Should hurrying slow down on a page that stalls?** Today one long frame can then sow up to three slots, so a wall can go by without being shown gold. A limit on each frame would make hurrying slower on a slow device.
-6. **Should a family that's still outside its gate count toward a reunion?** Today it does, and the tokens are paid at once. They could wait until it's inside.
+4. **Should hurrying slow down on a page that stalls?** Today one long frame can then sow up to three slots, so a wall can go by without being shown gold. A limit on each frame would make hurrying slower on a slow device.
+5. **Should a family that's still outside its gate count toward a reunion?** Today it does, and the tokens are paid at once. They could wait until it's inside.
 
 ## How to play
 
 - **Press Space, or tap the field,** to skip the wall that's gold. That costs a token, and you start with two.
 - **Reunite two groups,** by connecting their passages, to earn two tokens. The best openings rescue and reunite at once. If you run out, the planter may make a reunion for you.
 - **Hold F** to hurry, and press **P** to pause. There's a switch for a slower tractor.
+- **To resume,** tap the field, press P or Space, or click Resume. That never costs a token. The tractor then stands for one second by the clock, at any speed, and a press in that second works as usual.
 - A field gives a star for getting someone out, two for everyone, and three if they all end up in one group. Your browser remembers your best, as soon as the last wall is sown.
 - **Save the maze** gives you a picture of the finished field, with everyone's route.
 - A button that gives up a round does nothing for its first second, in case you were pressing for a wall.
@@ -46,6 +46,8 @@ These hold for every maze, and every order of presses, steps and frames.
 - **Families never walk through corn.** Every step of every route goes to a neighboring cell, through a place that the tractor has passed and left open. No step is ever rubbed out.
 - **Planted rows never change.** The tractor only adds to the maze, and what it adds is the next item of its plan.
 - Unless you press, nothing that's in the plan is altered, and no token is spent. A new row goes after what's already there. The demonstration on the first screen makes its own presses.
+- **Pausing and resuming change neither the maze, the plan nor the tokens,** and nor does a tap on a paused field.
+- **Nothing is sown while the tractor stands after a resume.** In a frame that ends within that time, the tractor, the maze, the plan and the tokens all stay as they were. That every resume sets that time to one second is only tested.
 - Tokens are earned exactly when a passage first connects two families, and you never have fewer than none.
 - Sowing a gap or an opening never traps anyone, and a trapped family stays trapped.
 - A group is exactly the families that passages connect. The groups, and the cells that each can reach, are never out of date.
@@ -55,7 +57,7 @@ These hold for every maze, and every order of presses, steps and frames.
 
 ### Where the proofs stop
 
-- They're about a `Round`, which is what the page presses and advances. Passing a key or a tap on to it is only tested. The page passes none on while it's paused, though a wall may still be gold.
+- Most are about a `Round`, which is what the page presses and advances. Passing a key, a tap or a frame on to it is only tested. So is passing it no key and no frame while the page is paused.
 - They rest on a few short definitions in `rules/maze.stet`. Claims there say what each means, and they're also tried on examples and against a separate flood fill.
 - They'd still hold if the tractor or the families never moved, or if a family were drawn away from its route. Only tests rule those out.
 - That a field which passes its rehearsal can be won in real time is only tested, on the six set fields and 25 wild ones. Nothing proves that the search for such a seed ends. The proof that the page uses that seed rests on Stet's experimental model of a page.
@@ -83,6 +85,8 @@ Nothing tests how the sounds sound, or the words that are painted on the canvas 
 - Gates are one-way, so a gate is never a way out.
 - A group is all the families that passages connect. A family that's waiting outside counts as being in the cell at its gate.
 - The news of a trapping stays on the line for five seconds of the round, or two while a family is being warned of. A later trapping, reunion or lesson may replace it, and a press after that gets its words as usual. A press that gets none still sounds, and is still acted out on the field, where "No tokens" floats above the tractor.
+- A wall stays gold in a pause. Space resumes, unless another button or a switch has the focus.
+- Only the tractor stands after a resume, so the families walk on and the news ages. Pausing again gives a fresh second. A new round, or one that's started over, gets none.
 - A reunion pays two tokens. If it paid one, it could only refund the opening that made it.
 
 ## The code

@@ -209,17 +209,32 @@ pub fn Round.press(edit self) {
   }
 }
 
-pub fn Round.advance(edit self, seconds: F64) {
+// The families walk and the news ages even while the tractor stands.
+pub fn Round.advance(edit self, seconds: F64, is_driving: Bool = true) {
+  claim is_driving or @has_stood_since(old self)
+
   var left = seconds
   while left > 0.0 {
     invariant @game.grew_from(old @game) and @is_demonstration == old @is_demonstration
+    invariant is_driving or @has_stood_since(old self)
 
     tick = min(left, longest_tick)
     left -= tick
     @seconds += tick
-    @drive(if @game.free_count() == 0 { tick * hopeless_speedup } else { tick })
+    if is_driving {
+      @drive(if @game.free_count() == 0 { tick * hopeless_speedup } else { tick })
+    }
+
     @move_families(tick)
   }
+}
+
+// Whether the tractor is where it was, and the maze, the plan and the tokens are as they were.
+pub spec fn Round.has_stood_since(self, earlier: Round) -> Bool {
+  identical(@tractor, earlier.tractor)
+    and identical(@game.maze, earlier.game.maze)
+    and @game.plan == earlier.game.plan
+    and @game.tokens == earlier.game.tokens
 }
 
 fn Round.move_families(edit self, seconds: F64) {

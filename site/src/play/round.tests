@@ -232,3 +232,12 @@ test "only the first two fields warn of danger" {
   expect round.outlooks.any(outlook => outlook.is_threatened)
   expect round.families_where(number => round.warns_of(number)).is_empty() == (Int(field) >= 2)
 }
+
+test "while the tractor stands, the families walk on and the news ages" {
+  var round = Round(:patch, 3)
+  round.press()
+  before = copy round
+  round.advance(2.0, is_driving: false)
+  expect round.tractor == before.tractor and round.walkers[0].position != before.walkers[0].position
+  expect before.news_on_show() == :out_of_reach and round.news_on_show() is none
+}

@@ -47,7 +47,7 @@ test "a pause stops the tractor, and takes no presses" {
   tab = open_field(:patch)
   wait(7s)
   tab.press("p")
-  tab.click(css("canvas"))
+  tab.right_click(css("canvas"))
   wait(10s)
   expect purse(tab) == "2 tokens" and tab.is_visible("Row 3 of 9")
   tab.press_in("Resume", "space")

@@ -12,6 +12,7 @@ const while_playing: List<Command<Order>> = [
 
 const while_paused: List<Command<Order>> = [
   Command { id: Order.resume, label: "Resume", keys: "p" },
+  Command { id: Order.resume, label: "Resume", keys: "space" },
 ]
 
 var listener = shortcuts.Listener()
@@ -21,6 +22,8 @@ pub fn key_down(event: KeyEvent) {
   if event.repeat and event.key is "Enter" | " " { event.prevent_default() }
   commands = match session.phase {
     :playing => while_playing
+    // Space is left to the button or the switch that has the focus, which is Resume at first.
+    :paused if event.key == " " and is_control_focused() => return
     :paused => while_paused
     else => return
   }
@@ -34,5 +37,7 @@ pub fn key_down(event: KeyEvent) {
     :resume => session.resume()
   }
 }
+
+fn is_control_focused() -> Bool { Window.find("button, input", "").any(((_, has_focus)) => has_focus) }
 
 pub fn key_up(event: KeyEvent) { session.let_go(:key(event.code)) }

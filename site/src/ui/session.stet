@@ -9,6 +9,7 @@ import ./sound
 
 const hurried_speed = 3.5
 const slow_speed = 0.6
+const time_to_come_back = 1s
 
 pub type Phase = choosing | playing | paused | over
 
@@ -18,6 +19,9 @@ pub type Holder = key(code: Text) | pointer(id: Int)
 pub var phase = Phase.choosing
 pub var round = demonstration()
 var holders = Set<Holder>()
+
+// After a resume, the tractor stands until this time.
+var stands_until = MonotonicTime.distant_past()
 
 pub live is_hurrying = not @holders.is_empty()
 live speed = if @is_hurrying { hurried_speed } else if settings.is_slow { slow_speed } else { 1.0 }
@@ -50,6 +54,7 @@ fn begin(field: Field, seed: Int) {
   @round = Round(field, seed)
   @phase = :playing
   @holders.clear()
+  @stands_until = MonotonicTime.distant_past()
 }
 
 pub fn leave() {
@@ -62,6 +67,13 @@ pub fn press() {
   heard = @round.news.size
   @round.press()
   announce_news(heard)
+}
+
+pub fn tap_field() {
+  // The tap that resumes isn't a press as well.
+  claim if old @phase == :paused { identical(@round, old @round) }
+
+  if @phase == :paused { resume() } else { press() }
 }
 
 pub fn hurry(holder: Holder) {
@@ -80,7 +92,9 @@ pub fn pause() {
 pub fn resume() {
   claim identical(@round, old @round)
 
-  if @phase == :paused { @phase = :playing }
+  if @phase != :paused { return }
+  @phase = :playing
+  @stands_until = Clock.monotonic() + time_to_come_back
 }
 
 pub fn advance(seconds: F64) {
@@ -90,7 +104,7 @@ pub fn advance(seconds: F64) {
       @round.advance(seconds)
       if @round.is_over() { @round = demonstration() }
     }
-    :playing => play_on(seconds * @speed)
+    :playing => play_on(seconds)
     :paused => {}
     :over => @round.advance(seconds)
   }
@@ -98,10 +112,25 @@ pub fn advance(seconds: F64) {
 
 fn play_on(seconds: F64) {
   (heard, was_planting) = (@round.news.size, not @round.game.maze.is_finished())
-  @round.advance(seconds)
+  pass_frame(seconds, Clock.monotonic())
   if was_planting and @round.game.maze.is_finished() { records.keep(@round.field, @round.stars()) }
   announce_news(heard)
   if @round.is_over() { finish() }
+}
+
+// The tractor drives for just the part of a frame that's after its time to stand. That goes by the
+// clock, so neither its speed nor a stall can change it.
+fn pass_frame(seconds: F64, now: MonotonicTime) {
+  claim if now <= old @stands_until { @round.has_stood_since(old @round) }
+
+  driving = if now <= @stands_until {
+    0.0
+  } else {
+    min(seconds, (now - @stands_until).float_seconds())
+  }
+
+  @round.advance((seconds - driving) * @speed, is_driving: false)
+  if driving > 0.0 { @round.advance(driving * @speed) }
 }
 
 fn announce_news(heard: Size) {

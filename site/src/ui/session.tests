@@ -61,6 +61,7 @@ fn is_last_chance_gold(tab: BrowserTab) -> Bool {
 fn trapped(tab: BrowserTab) -> List<Text> { tab.texts(css(".roster .tone-bad strong")) }
 
 test "a tap on the field resumes, and leaves time to skip the wall that was gold" {
+  set_time_limit(120s)
   tab = open_at_last_chance()
   tab.click("Pause")
   wait(10s)
@@ -77,6 +78,7 @@ test "a tap on the field resumes, and leaves time to skip the wall that was gold
 }
 
 test "a player who comes back to the tab has a second, even if they hurry" {
+  set_time_limit(120s)
   tab = open_at_last_chance()
   tab.hide()
   wait(3s)
@@ -90,6 +92,7 @@ test "a player who comes back to the tab has a second, even if they hurry" {
 }
 
 test "Space resumes when no button has the focus, and spends nothing while it's held" {
+  set_time_limit(120s)
   tab = open_at_last_chance()
   tab.click("Pause")
   tab.click(css("h1"))
@@ -103,6 +106,21 @@ test "Space resumes when no button has the focus, and spends nothing while it's 
 
   tab.key_up("space")
   expect tab.is_visible("Pause") and purse(tab) == "2 tokens"
+}
+
+test "in a pause, Space works the button or the switch that has the focus, and nothing else" {
+  set_time_limit(120s)
+  tab = open_field(:patch)
+  open_pause_menu(tab)
+  tab.press_in("Sound", "space")
+  tab.press_in("Slow tractor", "space")
+  expect not tab.is_checked("Sound") and tab.is_checked("Slow tractor") and tab.is_visible("Resume")
+
+  // P resumes wherever the focus is.
+  tab.press("p")
+  open_pause_menu(tab)
+  tab.press_in("All fields", "space")
+  expect tab.is_visible("Ahead of the Corn")
 }
 
 type WayBack = click_resume | space_on_resume | enter_on_resume | p_key | space_key | tap | click
@@ -171,4 +189,34 @@ test "however a player pauses and resumes, the tractor stands for a second and t
   expect trapped(tab).is_empty()
   wait(100ms)
   expect trapped(tab) == ["The Abaras"] and Easel(tab, :patch).row(2) == ".|-|..-|-.-|."
+}
+
+test "the second after a resume is no longer on a page that stalls" {
+  tab = open_at_last_chance()
+  tab.click("Pause")
+  tab.set_frame_rate(1)
+  tab.click("Resume")
+  wait(1s)
+  expect trapped(tab).is_empty()
+  wait(1.3s)
+  expect trapped(tab) == ["The Abaras"]
+}
+
+test "a round that's new or started over gets no extra second" {
+  set_time_limit(120s)
+  tab = open_field(:patch)
+  tab.press("p")
+  tab.press("p")
+  open_pause_menu(tab)
+  if each(true, false) {
+    tab.click("Start over")
+  } else {
+    tab.click("All fields")
+    tab.click(css(".fields button", showing: "Pumpkin Patch"))
+  }
+
+  wait(7s)
+  expect trapped(tab).is_empty()
+  wait(400ms)
+  expect trapped(tab) == ["The Abaras"]
 }

@@ -17,7 +17,9 @@ test "a slow tractor takes 20 seconds over a first row that otherwise takes 12" 
   tab.click("Pause")
   tab.click("Slow tractor")
   tab.click("Resume")
-  wait(19s)
+
+  // The tractor stands for a second after a resume.
+  wait(1s + 19s)
   expect tab.is_visible("Row 3 of 9")
   wait(2s)
   expect tab.is_visible("Row 4 of 9")

@@ -14,7 +14,7 @@ pub view Stage() {
   <canvas
     role="img"
     aria-label="The corn maze"
-    on.pointerdown={if event.button == 0 { session.press() }}
+    on.pointerdown={if event.button == 0 { session.tap_field() }}
     on.mount={await animate(element)}
   ></canvas>
 }
