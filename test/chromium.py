@@ -47,7 +47,8 @@ class Browser:
         return self.call("Target.attachToTarget", flatten=True, **target)
 
     def evaluate(self, tab, script):
-        return self.call("Runtime.evaluate", tab, expression=script).get("result", {}).get("value")
+        answer = self.call("Runtime.evaluate", tab, expression=script, returnByValue=True)
+        return answer.get("result", {}).get("value")
 
     def becomes_true(self, tab, script):
         for _ in range(40):

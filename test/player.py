@@ -1,0 +1,76 @@
+"""Plays the built site in Chromium, for the scripts that check what a page test can't."""
+import json
+import sys
+
+import chromium
+
+# A frame comes only when the script asks for it, so a slow machine plays the very same round.
+STEP_FRAMES = """
+  let now = 0, lastId = 0;
+  const waiting = new Map();
+  window.requestAnimationFrame = draw => (waiting.set(++lastId, draw), lastId);
+  window.cancelAnimationFrame = id => waiting.delete(id);
+  window.wantsFrame = () => waiting.size > 0;
+  window.stepFrame = milliseconds => {
+    const due = [...waiting.values()];
+    waiting.clear();
+    now += milliseconds;
+    for (const draw of due) draw(now);
+  };
+"""
+
+FRAMES_A_SECOND = 5
+
+
+class Player:
+    def __init__(self, browser, url, spy):
+        self.browser = browser
+        self.tab = browser.open_tab("about:blank")
+        setup = f"localStorage.clear(); {{ {STEP_FRAMES} }} {{ {spy} }}"
+        browser.call("Page.enable", self.tab)
+        browser.call("Page.addScriptToEvaluateOnNewDocument", self.tab, source=setup)
+        browser.call("Page.navigate", self.tab, url=url)
+        self.wait(1)
+
+    def read(self, script):
+        return self.browser.evaluate(self.tab, script)
+
+    def wait(self, seconds):
+        for _ in range(round(seconds * FRAMES_A_SECOND)):
+            if not self.browser.becomes_true(self.tab, "window.wantsFrame?.()"):
+                sys.exit("The page isn't asking for frames.")
+            self.read(f"stepFrame({1000 / FRAMES_A_SECOND})")
+
+    def hold(self, words, button):
+        """Puts a mouse button down on the control whose text starts with these words."""
+        self.point = self.read(f"""{{
+          const {{ x, y, width, height }} = [...document.querySelectorAll("button, label")]
+            .find(control => control.textContent.startsWith({json.dumps(words)}))
+            .getBoundingClientRect();
+          ({{ x: x + width / 2, y: y + height / 2 }})
+        }}""") or sys.exit(f"No control says {words!r}.")
+        self.send_mouse("mousePressed", button)
+
+    def click(self, words):
+        self.hold(words, "left")
+        self.send_mouse("mouseReleased", "left")
+
+    def send_mouse(self, kind, button):
+        event = {"type": kind, "button": button, "clickCount": 1, **self.point}
+        self.browser.call("Input.dispatchMouseEvent", self.tab, **event)
+
+
+def expect(found, wanted):
+    if found != wanted:
+        raise AssertionError(f"Expected {wanted!r}, but found {found!r}.")
+
+
+def play(checks, spy=""):
+    """Gives each check a fresh page. `spy` is JavaScript that runs before the page's own."""
+
+    def check_all(browser, url):
+        browser.call("Browser.setDownloadBehavior", behavior="deny")
+        for check in checks:
+            check(Player(browser, url, spy))
+
+    chromium.run(check_all, ["--window-size=1000,1000"])
