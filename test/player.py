@@ -35,6 +35,9 @@ class Player:
     def read(self, script):
         return self.browser.evaluate(self.tab, script)
 
+    def text(self, selector):
+        return self.read(f"document.querySelector({json.dumps(selector)}).textContent")
+
     def wait(self, seconds):
         for _ in range(round(seconds * FRAMES_A_SECOND)):
             if not self.browser.becomes_true(self.tab, "window.wantsFrame?.()"):

@@ -1,0 +1,56 @@
+#!/usr/bin/env python3
+"""Checks which notes the page starts, which a page test can't hear."""
+from player import expect, play
+
+# Each note is kept as a number of semitones above concert A.
+NOTE_PITCHES = """
+  const { start } = OscillatorNode.prototype;
+  window.notes = [];
+  OscillatorNode.prototype.start = function (...rest) {
+    notes.push(Math.round(12 * Math.log2(this.frequency.value / 440)));
+    start.call(this, ...rest);
+  };
+"""
+
+OPENING = [3, 10]
+REUNION = [3, 7, 10, 15, 19]
+TRAPPING = [-5, -6, -9, -14]
+REFUSAL = [-14]
+
+
+def press_in_pumpkin_patch(player, at):
+    player.click("Pumpkin Patch")
+    player.wait(at)
+    player.click("Skip the wall")
+    player.wait(8 - at)
+
+
+def an_opening_and_a_reunion_each_play_their_tune(player):
+    press_in_pumpkin_patch(player, at=7)
+    expect(player.read("notes"), OPENING + REUNION)
+
+
+def a_press_that_gets_no_words_still_sounds(player):
+    press_in_pumpkin_patch(player, at=7.4)
+    expect(player.text(".remark"), "The Abaras are trapped.")
+    expect(player.read("notes"), TRAPPING + REFUSAL)
+
+
+def with_sound_off_no_note_is_started(player):
+    player.click("Sound")
+    press_in_pumpkin_patch(player, at=7)
+    expect((player.text(".purse"), player.read("notes")), ("3 tokens", []))
+
+    # The rest of the round has trappings, and then the closing tune.
+    player.wait(60)
+    expect((player.text("h1"), player.read("notes")), ("Lost in the corn", []))
+
+
+play(
+    [
+        an_opening_and_a_reunion_each_play_their_tune,
+        a_press_that_gets_no_words_still_sounds,
+        with_sound_off_no_note_is_started,
+    ],
+    NOTE_PITCHES,
+)
