@@ -5,19 +5,9 @@ A one-button game on a canvas. Families are wandering into a corn maze that a tr
 It's written in Stet, whose pages are experimental. It has been tried only in Chromium.
 
     stet run --watch    # serves it at http://127.0.0.1:8080, and needs Node 22.15 or later
-    stet test           # the page tests need Chromium
+    stet test --scripts # the page tests need Chromium, and the scripts need Python too
     stet prove
     stet release        # writes the site to site/dist
-
-## Questions for the owner
-
-The brief doesn't settle these, and each can cost a player something.
-
-1. **Should a round, or a finished maze that hasn't been saved, outlast a reload?** Today only the stars and the switches do, and no button asks before it gives up a round. The page could ask, or keep the last maze.
-2. **Should a press count while the tractor turns?** Today it's refused, at no cost, so a row's first wall is gold for just one pass, of 0.4 to 0.62 seconds. It could turn gold during the turn.
-3. **Should a press that's a moment late be forgiven?** Today it spends a token on the next wall if that's gold. The page could ignore it, since a sown wall can't be taken back.
-4. **Should hurrying slow down on a page that stalls?** Today one long frame can then sow up to three slots, so a wall can go by without being shown gold. A limit on each frame would make hurrying slower on a slow device.
-5. **Should a family that's still outside its gate count toward a reunion?** Today it does, and the tokens are paid at once. They could wait until it's inside.
 
 ## How to play
 
@@ -42,7 +32,7 @@ These hold for every maze, and every order of presses, steps and frames.
 - **Each opening removes one wall and costs one token.** A press skips the gold wall and no other. If no wall is gold, it changes neither the plan nor the tokens.
 - A wall is gold exactly when you have a token, the tractor is driving along a row, and that wall is the next to be sown, with at most one gap before it. So a press is refused while the tractor turns, even if the row begins with a wall.
 - What a press reports is true. You're told to wait for a gold wall only if you have a token, and that you have none only if that's so. A refused press may report nothing, and the wording is only tested.
-- **What a press reports never hides the news of a trapping.** While that news is on show, a press neither replaces it nor changes its age, and the press's words aren't shown later. At any other time they become the latest news at once. How long each piece of news stays on show is only tested.
+- **What a press reports never hides the news of a trapping.** While that news is on show, a press neither replaces it nor changes its age, and the press's words aren't shown later. At any other time they become the latest news at once. How long each piece of news stays on show, and that the line gives it, are only tested.
 - **Families never walk through corn.** Every step of every route goes to a neighboring cell, through a place that the tractor has passed and left open. No step is ever rubbed out.
 - **Planted rows never change.** The tractor only adds to the maze, and what it adds is the next item of its plan.
 - Unless you press, nothing that's in the plan is altered, and no token is spent. A new row goes after what's already there. The demonstration on the first screen makes its own presses.
@@ -60,7 +50,8 @@ These hold for every maze, and every order of presses, steps and frames.
 - Most are about a `Round`, which is what the page presses and advances. Passing a key, a tap or a frame on to it is only tested. So is passing it no key and no frame while the page is paused.
 - They rest on a few short definitions in `rules/maze.stet`. Claims there say what each means, and they're also tried on examples and against a separate flood fill.
 - They'd still hold if the tractor or the families never moved, or if a family were drawn away from its route. Only tests rule those out.
-- That a field which passes its rehearsal can be won in real time is only tested, on the six set fields and 25 wild ones. Nothing proves that the search for such a seed ends. The proof that the page uses that seed rests on Stet's experimental model of a page.
+- That a field which passes its rehearsal can be won in real time is only tested, on the six set fields and 25 wild ones. Nothing proves that the search for such a seed ends.
+- The proofs about pausing, and that the page uses that seed, rest on Stet's experimental model of a page.
 - A claim says nothing about a call that panics or never ends. That a round always ends, with every free family out, is only tested.
 
 ### Checked as it runs
@@ -73,21 +64,27 @@ A step that a family has planned must be allowed, a free or reunited family's wa
 - That families stay out of the corn and the hedge as they glide between cells, and that the news names each trapped family once.
 - That each wall is gold for a whole pass before it's sown, as long as you have a token and anyone is still free. That a page which stalls loses time, so the tractor doesn't leap past a wall unless you're hurrying.
 - The controls, the warnings, the coach's lessons and what the browser remembers. That a finished maze's stars are in the records is tested after every event of every page test.
-- That the canvas comes back after the browser's graphics are reset. That's `test/graphics_reset.py`, which needs Python and `stet test --scripts`.
+- That the canvas comes back after the browser's graphics are reset. That's `test/graphics_reset.py`.
 - The routes on the finished maze, step by step, for families that got out and for those that didn't.
 - The saved picture. It's decoded, and its walls, its routes and the colors of its key are compared with the round that was played. It can't be saved until the field is at rest.
+- That the picture's key gives each family's own fate (`test/picture_key.py`), and that only the main mouse button hurries (`test/hurry_button.py`).
+- That no note is started with Sound off, and which notes an opening, a reunion, a trapping and an early press play with it on (`test/sound.py`).
 
-Nothing tests how the sounds sound, or the words that are painted on the canvas and the picture.
+Nothing tests how the sounds sound, or the words that are painted on the field.
 
 ## Where the brief was silent
 
 - The unplanted edge is every cell that has a side which the tractor hasn't passed. Once the maze is finished, it's the track beyond the last row.
 - Gates are one-way, so a gate is never a way out.
-- A group is all the families that passages connect. A family that's waiting outside counts as being in the cell at its gate.
+- A group is all the families that passages connect. A family that's waiting outside counts as being in the cell at its gate. So it counts toward a reunion, which is paid at once.
+- A reunion pays two tokens. If it paid one, it could only refund the opening that made it.
+- A press while the tractor turns is refused, at no cost.
+- A press always buys the wall that's gold at that moment, even if it was meant for the one before. The page can't know which was meant, and ignoring such presses would shorten the time for the next wall.
+- A player who hurries on a stalling page may miss a wall.
 - The news of a trapping stays on the line for five seconds of the round, or two while a family is being warned of. A later trapping, reunion or lesson may replace it, and a press after that gets its words as usual. A press that gets none still sounds, and is still acted out on the field, where "No tokens" floats above the tractor.
 - A wall stays gold in a pause. Space resumes, unless another button or a switch has the focus.
 - Only the tractor stands after a resume, so the families walk on and the news ages. Pausing again gives a fresh second. A new round, or one that's started over, gets none.
-- A reunion pays two tokens. If it paid one, it could only refund the opening that made it.
+- A round, or a maze that hasn't been saved, doesn't outlast a reload. Only the stars and the switches do.
 
 ## The code
 
@@ -96,6 +93,6 @@ Nothing tests how the sounds sound, or the words that are painted on the canvas 
 | rules/ | The maze, its passages, the game and the planter, with the claims. Start at `game.stet` |
 | play/ | A round as it unfolds in time, and the words for it, with no browser. The claims about a press and the stars are in `round.stet` |
 | draw/ | The painting of the canvas and the saved picture |
-| ui/ | The page's state, its controls and its panel |
+| ui/ | The page's state, its controls and its panel. The claims about a pause are in `session.stet` |
 
 Of Stet's own parts, it uses the look, icons, shortcuts and toasts. It leaves out dialog, since the pause menu and the results have to leave the maze in view. It leaves out tooltips, since every button but Pause has its words on it. The game's news goes in one fixed line and not in toasts, which would cover the field.
