@@ -68,7 +68,7 @@ A step that a family has planned must be allowed, a free or reunited family's wa
 - The routes on the finished maze, step by step, for families that got out and for those that didn't.
 - The saved picture. It's decoded, and its walls, its routes and the colors of its key are compared with the round that was played. It can't be saved until the field is at rest.
 - That the picture's key gives each family's own fate (`test/picture_key.py`), and that only the main mouse button hurries (`test/hurry_button.py`).
-- That no note is started with Sound off, and which notes an opening, a reunion, a trapping and an early press play with it on (`test/sound.py`).
+- That no note is started with Sound off, and which notes an opening, a reunion, a trapping and a press with no gold wall play with it on (`test/sound.py`).
 
 Nothing tests how the sounds sound, or the words that are painted on the field.
 
@@ -81,7 +81,7 @@ Nothing tests how the sounds sound, or the words that are painted on the field.
 - A press while the tractor turns is refused, at no cost.
 - A press always buys the wall that's gold at that moment, even if it was meant for the one before. The page can't know which was meant, and ignoring such presses would shorten the time for the next wall.
 - A player who hurries on a stalling page may miss a wall.
-- The news of a trapping stays on the line for five seconds of the round, or two while a family is being warned of. A later trapping, reunion or lesson may replace it, and a press after that gets its words as usual. A press that gets none still sounds, and is still acted out on the field, where "No tokens" floats above the tractor.
+- The news of a trapping stays on the line for five seconds of the round, or two while a family is being warned of. A later trapping, reunion or lesson may replace it. A press gets no words on the line only while a trapping is there. It still sounds and is acted out on the field, so "No tokens" may float above the tractor.
 - A wall stays gold in a pause. Space resumes, unless another button or a switch has the focus.
 - Only the tractor stands after a resume, so the families walk on and the news ages. Pausing again gives a fresh second. A new round, or one that's started over, gets none.
 - A round, or a maze that hasn't been saved, doesn't outlast a reload. Only the stars and the switches do.

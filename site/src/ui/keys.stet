@@ -38,6 +38,8 @@ pub fn key_down(event: KeyEvent) {
   }
 }
 
-fn is_control_focused() -> Bool { Window.find("button, input", "").any(((_, has_focus)) => has_focus) }
+fn is_control_focused() -> Bool {
+  Window.find("button, input", "").any(((_, has_focus)) => has_focus)
+}
 
 pub fn key_up(event: KeyEvent) { session.let_go(:key(event.code)) }
