@@ -14,12 +14,32 @@ It's written in Stet, whose pages are experimental. It has been tried only in Ch
 - **Press Space, or tap the field,** to skip the wall that's gold. That costs a token, and you start with two.
 - **Reunite two groups,** by connecting their passages, to earn two tokens. The best openings rescue and reunite at once. If you run out, the planter may make a reunion for you.
 - **Hold F** to hurry, and press **P** to pause. There's a switch for a slower tractor.
-- **To resume,** tap the field, press P or Space, or click Resume. That never costs a token. The tractor then stands for one second by the clock, at any speed, and a press in that second works as usual.
+- **To resume,** tap the field, press P or Space, or click Resume. That never costs a token. The tractor then stands for one second by the clock, at any speed, and a press in that second works as usual. So a double tap on a paused field is a resume and then a press, which can spend a token.
+- **Press R, or Go back,** to see which wall trapped someone, and to retry from any row.
 - A field gives a star for getting someone out, two for everyone, and three if they all end up in one group. Your browser remembers your best, as soon as the last wall is sown.
-- **Save the maze** gives you a picture of the finished field, with everyone's route.
+- Three stars with no retry earn a **rosette**, which is remembered in the same way and never lost. Pausing, looking back and the slow tractor don't forfeit it. Three stars from before there were retries count as one.
+- **Save the maze** gives you a picture of the finished field, with everyone's route. The routes keep clear of the corn.
+- Each family's letter is on its balloon, and can be read even when families stand in one cell.
 - A button that gives up a round does nothing for its first second, in case you were pressing for a wall.
 
 The first field coaches you, the second still warns you, and the third only colors the passages. After that you trace them yourself. The Wild Field is new each time.
+
+### Looking back
+
+- **Go back** works during play, in a pause and at the results. It stops the round, and shows a still of the field, the row number, the tokens and the roster at the start of a row, when its plan first appeared.
+- It opens on the row whose wall made the first trapping. With nobody trapped, it opens on the last row in which the tractor has passed a slot, and never before row 3.
+- **Earlier** and **Later**, or the left and right arrows, move by one row, from row 3 to the latest that has started.
+- Each planned wall whose sowing trapped somebody is marked, on every field, and the line names those families. No wall is gold.
+- Meanwhile nothing is sown, spent or sounded, and a tap on the field does nothing.
+- **Cancel**, or Escape, returns to the round, paused, or to its results.
+
+### Retrying
+
+- **Retry from row 4** gives up the round, and starts a new one from the moment on show. It goes on at once, with the tractor's whole turn ahead.
+- Later openings, reunions, trappings and footsteps are gone, and the coach gives again any lesson that came later. Old news isn't sounded again.
+- The same openings lead to the same maze, in the Wild Field too.
+- The new round can go back as far as row 3, but not to anything that was given up.
+- Retries are unlimited, and cost no tokens or stars. The tally counts them, in the results and in the saved picture. The count returns to none whenever the field starts from its beginning, which includes a retry from row 3.
 
 ## The rules that it keeps
 
