@@ -2,7 +2,7 @@
 // rules.
 import random { Rng }
 import ../rules/advice
-import ../rules/fields { Field }
+import ../rules/fields { Field, head_start }
 import ../rules/game { Game, Reunion, is_in_reach }
 import ../rules/maze { Cell, Slot }
 import ../rules/passages { reaches_edge, way_between }
@@ -31,6 +31,17 @@ pub type Happening =
 
 pub data News { what: Happening, at: F64 }
 
+// What a round needs in order to go on from the moment when a row's plan first appeared.
+type RowStart {
+  game: Game,
+  walkers: List<Walker>,
+  rng: Rng,
+  seconds: F64 = 0.0,
+  news_count: Size = 0,
+  bulletin: News? = none,
+  taught: List<Lesson> = [],
+}
+
 pub type Round {
   pub readonly field: Field,
   pub readonly seed: Int,
@@ -49,6 +60,10 @@ pub type Round {
   // A demonstration makes its own presses.
   is_demonstration: Bool,
   rng: Rng,
+  // There's one for each row that has started, after the head start.
+  row_starts: List<RowStart>,
+  // How many retries have led here since the field last started from its beginning.
+  pub readonly retries: Int = 0,
 }
   // The colors, the roster and the stars go by the outlooks, which are never out of date.
   claim are_current(@outlooks, @game)
@@ -76,6 +91,7 @@ pub fn Round.new(field: Field, seed: Int, is_demonstration: Bool = false) -> Rou
   var game = planter.start_game(field, seed)
   game.add_to_plan(planter.plan_row(game, field, seed))
   walkers = List.filled_by(field.families, number => Walker(number, game.families[number].gate()))
+  rng = random.new(seed)
   Round {
     field,
     seed,
@@ -83,7 +99,37 @@ pub fn Round.new(field: Field, seed: Int, is_demonstration: Bool = false) -> Rou
     walkers,
     outlooks: survey(game),
     is_demonstration,
-    rng: random.new(seed),
+    rng,
+    row_starts: [RowStart { game, walkers, rng }],
+  }
+}
+
+pub fn Round.can_go_back_to(self, row: Int) -> Bool {
+  head_start <= row < head_start + @row_starts.size
+}
+
+// A new round, which goes on from the start of one of this round's rows.
+pub fn Round.retry_from(self, row: Int) -> Round {
+  require @can_go_back_to(row)
+
+  start = @row_starts[row - head_start]
+  is_beginning = row == head_start
+  Round {
+    field: @field,
+    seed: @seed,
+    game: start.game,
+    walkers: start.walkers,
+    outlooks: survey(start.game),
+    tractor: Tractor { leg: if is_beginning { :starting } else { :turning } },
+    seconds: start.seconds,
+    last_sown_at: start.seconds,
+    news: @news[..start.news_count],
+    bulletin: start.bulletin,
+    taught: start.taught,
+    is_demonstration: @is_demonstration,
+    rng: start.rng,
+    row_starts: @row_starts[..=row - head_start],
+    retries: if is_beginning { 0 } else { @retries + 1 },
   }
 }
 
@@ -278,9 +324,24 @@ fn Round.finish_leg(edit self) -> Leg {
   if @tractor.leg == :passing { @sow() }
   if @game.maze.is_finished() { return :leaving }
   if not @game.plan.is_empty() { return :passing }
+  @start_row()
+  :turning
+}
+
+fn Round.start_row(edit self) {
+  proved require @lesson is none
+
   @game.add_to_plan(planter.plan_row(@game, @field, @seed))
   @outlooks = survey(@game)
-  :turning
+  @row_starts.push(RowStart {
+    game: @game,
+    walkers: @walkers,
+    rng: @rng,
+    seconds: @seconds,
+    news_count: @news.size,
+    bulletin: @bulletin,
+    taught: @taught,
+  })
 }
 
 fn Round.sow(edit self) {
