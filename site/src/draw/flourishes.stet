@@ -29,7 +29,7 @@ pub fn draw_in_air(pen: Pen, round: Round) {
 
         shout(pen, gold, "+{reunion_reward} tokens", tractor, part)
       })
-      :trapped(families) => fading(pen, age, news_seconds, part => {
+      :trapped(families, _) => fading(pen, age, news_seconds, part => {
         shout(pen, cream, "Trapped!", round.walkers[families[0]].position, part)
       })
       :out_of_tokens => fading(pen, age, 1.0, part => shout(pen, cream, "No tokens", tractor, part))

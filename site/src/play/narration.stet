@@ -3,6 +3,7 @@ import ../rules/game { reunion_reward }
 import ../rules/passages { reaches_edge }
 import ./households { household }
 import ./round { Happening, Round }
+import ./still { Still }
 
 pub type Tone = calm | good | urgent | bad
 pub data Remark { text: Text, tone: Tone = :calm }
@@ -34,7 +35,7 @@ fn describe(what: Happening) -> Remark {
     :opened(_) => Remark { text: "You skipped a wall, for one token." }
     :out_of_reach => Remark { text: "Wait until a wall turns gold." }
     :out_of_tokens => Remark { text: "You have no tokens left.", tone: :bad }
-    :trapped(families) => Remark { text: "The {surnames(families)} are trapped.", tone: :bad }
+    :trapped(families, _) => Remark { text: "The {surnames(families)} are trapped.", tone: :bad }
     :reunited(pair, _) => Remark {
       text: "The {surnames([pair.first, pair.second])} are reunited. You earn {reunion_reward} tokens!",
       tone: :good,
@@ -54,6 +55,11 @@ fn small_talk(round: Round) -> Str {
   }
 
   "Each color shows where a group can walk. Keep a way out for every one."
+}
+
+pub fn hindsight(still: Still) -> Remark {
+  if still.trapped.is_empty() { return Remark { text: "Nobody was trapped in this row." } }
+  Remark { text: "The {surnames(still.trapped)} were trapped in this row.", tone: :bad }
 }
 
 fn surnames(numbers: [Int]) -> Text {

@@ -25,7 +25,7 @@ pub type Stars = Int where 0 <= it <= 3
 pub type Happening =
   | opened(Slot)
   | reunited(pair: Reunion, way: List<Cell>)
-  | trapped(families: List<Int>)
+  | trapped(families: List<Int>, wall: Slot)
   | out_of_tokens
   | out_of_reach
 
@@ -81,7 +81,7 @@ pub type Round {
   claim every method except [press, report] {
     @is_demonstration
       or identical(@bulletin, old @bulletin)
-      or @bulletin?.what is some(:trapped(_) | :reunited(_, _))
+      or @bulletin?.what is some(:trapped(_, _) | :reunited(_, _))
   }
 
 pub fn Round.new(field: Field, seed: Int, is_demonstration: Bool = false) -> Round {
@@ -236,7 +236,7 @@ pub fn Round.press(edit self) {
   }
 
   // What a press reports is put into words at once, unless that would hide the news of a trapping.
-  claim if @news.size == old @news.size or old @news_on_show() is some(:trapped(_)) {
+  claim if @news.size == old @news.size or old @news_on_show() is some(:trapped(_, _)) {
     identical(@bulletin, old @bulletin)
   } else {
     identical(@bulletin, @news.last())
@@ -245,7 +245,7 @@ pub fn Round.press(edit self) {
   claim identical(@seconds, old @seconds)
 
   // This comes first, since the press may end a lesson or a warning that had replaced the news.
-  is_told = @news_on_show() is not some(:trapped(_))
+  is_told = @news_on_show() is not some(:trapped(_, _))
   if @target() is some(slot) {
     if @lesson.take() is some(learned) { @taught.push(learned) }
     @report(if @game.press() { :opened(slot) } else { :out_of_tokens }, is_told)
@@ -348,12 +348,12 @@ fn Round.sow(edit self) {
   proved require @lesson is none and @tractor.leg == :passing
 
   @last_sown_at = @seconds
-  were_trapped = @trapped_families()
+  (slot, were_trapped) = (@slot_in_plan(0), @trapped_families())
   reunion = @game.sow()
   @outlooks = survey(@game)
   if reunion is some(pair) { @bring_together(pair) }
   newly_trapped = @trapped_families().filter(number => not were_trapped.has(number))
-  if not newly_trapped.is_empty() { @report(:trapped(newly_trapped)) }
+  if not newly_trapped.is_empty() { @report(:trapped(newly_trapped, slot)) }
 }
 
 fn Round.trapped_families(self) -> List<Int> {

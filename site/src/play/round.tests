@@ -166,7 +166,7 @@ test "the news names each trapped family once, as soon as it's trapped" {
   play_out(edit round, now => {
     var named = List<Int>()
     for news in now.news {
-      if news.what is :trapped(numbers) { named.extend(numbers) }
+      if news.what is :trapped(numbers, _) { named.extend(numbers) }
     }
 
     for number, family in now.game.families {

@@ -13,7 +13,7 @@ pub fn announce(what: Happening) {
   match what {
     :opened(_) => play([3, 10])
     :reunited(_, _) => play([3, 7, 10, 15, 19])
-    :trapped(_) => play([-5, -6, -9, -14])
+    :trapped(_, _) => play([-5, -6, -9, -14])
     :out_of_tokens => play([-19, -19])
     :out_of_reach => play([-14])
   }
