@@ -41,7 +41,10 @@ canvas { display: block; width: 100%; height: 100%; touch-action: manipulation }
 .panel > * { flex: none; margin: 0 }
 .panel ul { padding: 0; list-style: none }
 .panel li { margin: 0 }
-.panel header { display: flex; justify-content: space-between; align-items: start }
+.panel header { display: flex; flex-wrap: wrap; align-items: start; gap: 0.7rem }
+header hgroup { order: 1; flex: 1 1 100% }
+header button { flex: none }
+header button:not(.go-back) { margin-left: auto }
 
 h1 { color: var(--leaf); font-size: 1.7rem; font-weight: 700; line-height: 1.05 }
 .phase-choosing h1 { font-size: 2.9rem }
@@ -194,10 +197,11 @@ button.big { min-height: 3.4rem; font-size: 1.15rem; font-weight: 700 }
 
 @media (max-height: 720px), (max-width: 860px) and (orientation: portrait) {
   .panel { gap: 0.55rem; padding: 0.8rem 1rem }
-  .panel header { align-items: center; min-height: 2.5rem }
-  header hgroup { display: flex; flex-wrap: wrap; align-items: baseline; gap: 0 0.6rem }
+  .panel header { flex-wrap: nowrap; align-items: center; min-height: 2.5rem }
+  header hgroup { order: 0 }
   header hgroup p { margin: 0 }
-  h1 { font-size: 1.25rem }
+  .go-back kbd.shortcut { display: none }
+  h1 { font-size: 1.05rem }
   .phase-choosing h1 { font-size: 1.9rem }
   hgroup p, .remark { font-size: 0.9rem }
   .purse { height: 2.2rem }

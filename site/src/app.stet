@@ -19,7 +19,7 @@ view Page() {
     <section class="panel">
       match session.phase {
         :choosing => <Menu/>
-        :playing | :paused => <Dashboard/>
+        :playing | :paused | :looking_back => <Dashboard/>
         :over => <Results/>
       }
     </section>

@@ -3,9 +3,10 @@ import test_tabs { BrowserTab, TestColor, becomes_true, css, open_tab, wait }
 import ./draw/layout { Layout }
 import ./pictures { Picture }
 import ./play/households { household }
-import ./play/point { Point, middle_of }
+import ./play/point { Point, middle_of, middle_of_slot }
 import ./play/round { Round }
 import ./rules/fields { Field }
+import ./rules/maze { Slot }
 
 type Surface = canvas(BrowserTab) | poster(Picture)
 
@@ -77,6 +78,33 @@ pub fn Easel.row(self, row: Int) -> Text {
   sketch
 }
 
+// The places along a row, from left to right, whose middle has this color.
+pub fn Easel.places_colored(self, row: Int, color: Str) -> List<Int> {
+  List
+    .filled_by(2 * @layout.columns - 1, place => place)
+    .filter(place => hex(@color(middle_of_slot(Slot { row, place }))) == color)
+}
+
+// A marked wall is red toward both of its ends.
+pub fn Easel.marked_places(self, row: Int) -> List<Int> {
+  List.filled_by(2 * @layout.columns - 1, place => place).filter(place => {
+    middle = middle_of_slot(Slot { row, place })
+    [-0.33, 0.33].all(step => {
+      end = if place % 2 == 0 { middle.shifted(step, 0.0) } else { middle.shifted(0.0, step) }
+      hex(@color(end)) == "#e3001b"
+    })
+  })
+}
+
+// The color at every half cell of the first six rows.
+pub fn Easel.glance(self) -> List<TestColor> {
+  width = 2 * @layout.columns - 1
+  List.filled_by(12 * width, i => @color(Point {
+    x: F64(i % width + 1) / 2.0,
+    y: F64(i / width + 1) / 2.0,
+  }))
+}
+
 pub fn hex(color: TestColor) -> Text { "#{color.r.hex(2)}{color.g.hex(2)}{color.b.hex(2)}" }
 
 // Looks at every cell of the first field and its headland, and at every side between two of them.
@@ -119,6 +147,23 @@ pub fn open_field(field: Field) -> BrowserTab {
   tab.set_frame_rate(5)
   tab.click(css(".fields button", showing: field.title))
   tab
+}
+
+// A small canvas is quicker to paint, which suits a long round.
+pub fn open_on_phone(field: Field) -> BrowserTab {
+  tab = open_field(field)
+  tab.resize(360, 640)
+  tab
+}
+
+// The times are the round's own, and `from` is what that is now.
+pub fn press_at(tab: BrowserTab, times: [Duration], from: Duration = 0s) {
+  var now = from
+  for time in times {
+    wait(time - now)
+    tab.press("space")
+    now = time
+  }
 }
 
 pub fn purse(tab: BrowserTab) -> Text { tab.texts(css(".purse")).join("") }

@@ -86,12 +86,12 @@ pub fn draw_paths(pen: Pen, round: Round) {
   pen.fill()
 }
 
-pub fn draw_walls(pen: Pen, stamps: Stamps, round: Round) {
+pub fn draw_walls(pen: Pen, stamps: Stamps, round: Round, is_still: Bool) {
   maze = round.game.maze
   for turn, sowing in maze.sown {
     if sowing != :corn { continue }
     slot = maze.slot_of(turn)
-    age = if turn == maze.sown.size - 1 {
+    age = if turn == maze.sown.size - 1 and not is_still {
       round.seconds - round.last_sown_at
     } else {
       sprouting_seconds

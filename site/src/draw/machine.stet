@@ -7,6 +7,7 @@ import ../rules/maze { Slot }
 import ./brush { Pen, at, box, cream, dot, gold, ink, line, oval, shadow }
 
 const red = "#cf3b26"
+const alarm_red = "#e3001b"
 
 pub fn draw_plan(pen: Pen, round: Round) {
   for index, sowing in round.game.plan {
@@ -25,6 +26,20 @@ pub fn draw_openings(pen: Pen, round: Round) {
     if sowing == :opening {
       along(pen, round.game.maze.slot_of(turn), () => opening(pen))
     }
+  }
+}
+
+// A wall that trapped somebody is red, and has a cross so that it isn't told by color alone.
+pub fn draw_culprits(pen: Pen, culprits: [Slot]) {
+  for slot in culprits {
+    along(pen, slot, () => {
+      for (color, rim) in [("white", 0.06), (alarm_red, 0.0)] {
+        line(pen, color, 0.22 + 2.0 * rim, (-0.42, 0.0), (0.42, 0.0))
+        dot(pen, color, 0.0, 0.0, 0.24 + rim)
+      }
+
+      for y in [-0.1, 0.1] { line(pen, "white", 0.07, (-0.1, -y), (0.1, y)) }
+    })
   }
 }
 

@@ -2,6 +2,7 @@
 import icons { Icon }
 import widgets/shortcuts { KeyCaps }
 import ../play/narration
+import ./going_back { CancelButton, GoBackButton, RowChooser }
 import ./leaving { LeaveButton }
 import ./roster { Roster }
 import ./session
@@ -9,10 +10,15 @@ import ./settings { Switches }
 
 pub view Dashboard() {
   live field = session.round.field
-  live row = min(session.round.game.maze.finished_rows() + 1, @field.rows)
-  live remark = narration.commentary(session.round)
+  live row = min(session.shown.game.maze.finished_rows() + 1, @field.rows)
+  live remark = if session.looked_at is some(still) {
+    narration.hindsight(still)
+  } else {
+    narration.commentary(session.round)
+  }
 
   <header>
+    if session.phase != :looking_back { <GoBackButton/> }
     <hgroup>
       <h1>{@field.title}</h1>
       <p class="progress">"Row {@row} of {@field.rows}"</p>
@@ -21,13 +27,19 @@ pub view Dashboard() {
       <button class="icon" aria-label="Pause" aria-keyshortcuts="P" on.click={session.pause()}>
         <Icon name={icons.pause}/>
       </button>
+    } else if session.phase == :looking_back {
+      <CancelButton/>
     }
   </header>
-  <Purse tokens={session.round.game.tokens}/>
+  <Purse tokens={session.shown.game.tokens}/>
   <p role="status" class="remark tone-{@remark.tone.name}">{@remark.text}</p>
   <Roster/>
   <div class="controls">
-    if session.phase == :paused { <PauseMenu/> } else { <Pedals/> }
+    match session.phase {
+      :paused => <PauseMenu/>
+      :looking_back => <RowChooser/>
+      else => <Pedals/>
+    }
   </div>
 }
 

@@ -2,17 +2,29 @@
 import widgets/shortcuts { Command }
 import ./session
 
-type Order = press | hurry | pause | resume
+type Order = press | hurry | pause | resume | go_back | earlier | later | cancel
+
+const go_back = Command { id: Order.go_back, label: "Go back", keys: "r" }
 
 const while_playing: List<Command<Order>> = [
   Command { id: Order.press, label: "Skip the gold wall", keys: "space" },
   Command { id: Order.hurry, label: "Hold to hurry", keys: "f" },
   Command { id: Order.pause, label: "Pause", keys: "p" },
+  go_back,
 ]
 
 const while_paused: List<Command<Order>> = [
   Command { id: Order.resume, label: "Resume", keys: "p" },
   Command { id: Order.resume, label: "Resume", keys: "space" },
+  go_back,
+]
+
+const at_the_results: List<Command<Order>> = [go_back]
+
+const while_looking_back: List<Command<Order>> = [
+  Command { id: Order.earlier, label: "Earlier", keys: "left" },
+  Command { id: Order.later, label: "Later", keys: "right" },
+  Command { id: Order.cancel, label: "Cancel", keys: "escape" },
 ]
 
 var listener = shortcuts.Listener()
@@ -25,7 +37,9 @@ pub fn key_down(event: KeyEvent) {
     // Space is left to the button or the switch that has the focus, which is Resume at first.
     :paused if event.key == " " and is_control_focused() => return
     :paused => while_paused
-    else => return
+    :over => at_the_results
+    :looking_back => while_looking_back
+    :choosing => return
   }
 
   order = @listener.press(event, commands) else return
@@ -35,6 +49,10 @@ pub fn key_down(event: KeyEvent) {
     :hurry => session.hurry(:key(event.code))
     :pause => session.pause()
     :resume => session.resume()
+    :go_back => session.go_back()
+    :earlier => session.step(-1)
+    :later => session.step(1)
+    :cancel => session.stop_looking()
   }
 }
 

@@ -1,6 +1,7 @@
 // What's beside the finished maze.
 import ../play/narration
 import ../rules/fields { Field }
+import ./going_back { GoBackButton }
 import ./leaving { LeaveButton }
 import ./rating { Star }
 import ./roster { Roster }
@@ -13,10 +14,13 @@ pub view Results() {
   live field = session.round.field
   live stars = session.round.stars()
 
-  <hgroup>
-    <h1>{narration.headline(session.round)}</h1>
-    <p class="tally">"{@field.title}: {narration.tally(session.round)}"</p>
-  </hgroup>
+  <header>
+    <GoBackButton/>
+    <hgroup>
+      <h1>{narration.headline(session.round)}</h1>
+      <p class="tally">"{@field.title}: {narration.tally(session.round)}"</p>
+    </hgroup>
+  </header>
   <div class="goals" role="img" aria-label="{@stars} of 3 stars">
     for i, goal in goals key i {
       <div><Star is_earned={i < @stars}/><small>{goal}</small></div>

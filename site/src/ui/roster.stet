@@ -6,7 +6,7 @@ pub view Roster() {
   <ul class="roster" aria-label="Families">
     for number in 0..session.round.field.families {
       who = household(number)
-      standing = narration.standing(session.round, number)
+      standing = narration.standing(session.shown, number)
       <li class="tone-{standing.tone.name}">
         <span class="balloon" aria-hidden="true" style.background-color={who.color}>
           {who.initial()}

@@ -1,5 +1,6 @@
 // The state of the page, and everything that the player can do to it.
 import ../play/round { Round }
+import ../play/still { Still, first_row_to_show }
 import ../rules/fields { Field }
 import ../rules/rehearsal
 import ./luck { Luck }
@@ -11,7 +12,7 @@ const hurried_speed = 3.5
 const slow_speed = 0.6
 const time_to_come_back = 1s
 
-pub type Phase = choosing | playing | paused | over
+pub type Phase = choosing | playing | paused | over | looking_back
 
 // Several of these can be holding to hurry at once, and each lets go by itself.
 pub type Holder = key(code: Text) | pointer(id: Int)
@@ -23,6 +24,18 @@ var holders = Set<Holder>()
 // After a resume, the tractor stands until this time.
 var stands_until = MonotonicTime.distant_past()
 
+// These two matter only while the player is looking back.
+pub var row_on_show = 0
+var phase_to_return_to = Phase.paused
+
+pub live looked_at: Still? = if @phase == :looking_back {
+  Still(@round, @row_on_show)
+} else {
+  none
+}
+
+pub live shown = @looked_at?.round else @round
+
 pub live is_hurrying = not @holders.is_empty()
 live speed = if @is_hurrying { hurried_speed } else if settings.is_slow { slow_speed } else { 1.0 }
 
@@ -33,9 +46,9 @@ tested claim if @phase != :choosing and @round.game.maze.is_finished() {
 
 // It starts part of the way in, so that the first screen has a maze with several groups to show.
 fn demonstration() -> Round {
-  var shown = Round(:hollow, 44, is_demonstration: true)
-  shown.advance(36.0)
-  shown
+  var sample = Round(:hollow, 44, is_demonstration: true)
+  sample.advance(36.0)
+  sample
 }
 
 pub fn start(field: Field) {
@@ -63,6 +76,8 @@ pub fn leave() {
 }
 
 pub fn press() {
+  claim if old @phase != :playing { identical(@round, old @round) }
+
   if @phase != :playing { return }
   heard = @round.news.size
   @round.press()
@@ -71,7 +86,7 @@ pub fn press() {
 
 pub fn tap_field() {
   // The tap that resumes isn't a press as well.
-  claim if old @phase == :paused { identical(@round, old @round) }
+  claim if old @phase is :paused | :looking_back { identical(@round, old @round) }
 
   if @phase == :paused { resume() } else { press() }
 }
@@ -97,7 +112,33 @@ pub fn resume() {
   @stands_until = Clock.monotonic() + time_to_come_back
 }
 
+pub fn go_back() {
+  claim identical(@round, old @round)
+
+  if @phase is :choosing | :looking_back { return }
+  pause()
+  @phase_to_return_to = @phase
+  @phase = :looking_back
+  @row_on_show = first_row_to_show(@round)
+}
+
+pub fn can_step(rows: Int) -> Bool { @round.can_go_back_to(@row_on_show + rows) }
+
+pub fn step(rows: Int) {
+  claim identical(@round, old @round)
+
+  if can_step(rows) { @row_on_show += rows }
+}
+
+pub fn stop_looking() {
+  claim identical(@round, old @round)
+
+  if @phase == :looking_back { @phase = @phase_to_return_to }
+}
+
 pub fn advance(seconds: F64) {
+  claim if old @phase is :paused | :looking_back { identical(@round, old @round) }
+
   match @phase {
     :choosing if Window.matches_media("(prefers-reduced-motion: reduce)") => {}
     :choosing => {
@@ -105,7 +146,7 @@ pub fn advance(seconds: F64) {
       if @round.is_over() { @round = demonstration() }
     }
     :playing => play_on(seconds)
-    :paused => {}
+    :paused | :looking_back => {}
     :over => @round.advance(seconds)
   }
 }

@@ -26,7 +26,12 @@ fn animate(canvas: HTMLCanvasElement) {
   var last_frame = await Window.next_frame()
   loop {
     if @was_wiped or scene.layout != layout_of(canvas) { scene = fit(canvas) }
-    scene.draw(pen, session.round)
+    if session.looked_at is some(still) {
+      scene.draw_still(pen, still)
+    } else {
+      scene.draw(pen, session.round)
+    }
+
     now = await Window.next_frame()
     session.advance(min((now - last_frame) / 1000.0, longest_frame_seconds))
     last_frame = now
