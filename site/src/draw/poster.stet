@@ -47,7 +47,9 @@ fn title(pen: Pen, round: Round) {
   pen.fill_text("Ahead of the Corn", margin, 150)
   pen.fill_style = ink
   pen.font = "40px system-ui, sans-serif"
-  pen.fill_text("{round.field.title}: {narration.tally(round)}", margin, 220)
+
+  // In a wide typeface, a long tally is squeezed to fit.
+  pen.fill_text("{round.field.title}: {narration.tally(round)}", margin, 220, width - 2.0 * margin)
 }
 
 fn key_entry(pen: Pen, round: Round, number: Int) {

@@ -102,5 +102,6 @@ pub fn tally(round: Round) -> Text {
   game = round.game
   openings = game.openings().with_noun("opening", "openings")
   reunions = game.reunions.with_noun("reunion", "reunions")
-  "{game.free_count()} of {game.families.size} families out, {openings}, {reunions}"
+  retries = if round.retries == 0 { "" } else { ", {round.retries.with_noun("retry", "retries")}" }
+  "{game.free_count()} of {game.families.size} families out, {openings}, {reunions}{retries}"
 }

@@ -1,5 +1,6 @@
-// The controls for looking back.
+// The controls for looking back, and for retrying.
 import widgets/shortcuts { KeyCaps }
+import ./leaving { LeaveButton }
 import ./session
 
 // This goes in the panel's first corner, which is the furthest from the pedals and from Pause.
@@ -16,6 +17,9 @@ pub view CancelButton() {
 pub view RowChooser() {
   <StepButton step={-1} aria-keyshortcuts="ArrowLeft">"Earlier"</StepButton>
   <StepButton step={1} aria-keyshortcuts="ArrowRight">"Later"</StepButton>
+  <LeaveButton class="primary big" autofocus on.leave={session.retry()}>
+    "Retry from row {session.row_on_show + 1}"
+  </LeaveButton>
 }
 
 view StepButton(step: Int, children: view(), ...button) {

@@ -108,3 +108,110 @@ test "from the results, a player can look back over every row, and then save the
   tab.click("Save the maze")
   expect becomes_true(10s, () => tab.downloads().size == 1)
 }
+
+fn go_back_to(tab: BrowserTab, row: Int) {
+  tab.press("r")
+  for _ in 0..12 { tab.press("left") }
+  for _ in 3..row { tab.press("right") }
+  wait(1s)
+}
+
+fn retry_from(tab: BrowserTab, row: Int) {
+  go_back_to(tab, row)
+  tab.click("Retry from row {row}")
+}
+
+test "Retry has the focus, waits a second, and gives back an opening that wasn't yet sown" {
+  set_time_limit(120s)
+  tab = open_field(:patch)
+  easel = Easel(tab, :patch)
+  press_at(tab, [7s])
+  wait(7s)
+  plan = easel.row(3)
+  press_at(tab, [15.7s], from: 14s)
+  wait(200ms)
+  expect purse(tab) == "2 tokens" and easel.row(3) != plan
+  tab.press("r")
+  expect readings(tab) == ["Row 4 of 9", "3 tokens", nobody] and tab.is_focused("Retry from row 4")
+  for pause in [500ms, 450ms] {
+    wait(pause)
+    tab.press("space")
+  }
+
+  wait(1.05s)
+  tab.tap(css("canvas"))
+  expect tab.is_visible("Cancel") and purse(tab) == "3 tokens" and easel.row(3) == plan
+  tab.press_in("Retry from row 4", "space")
+  expect tab.is_visible("Pause") and not tab.is_visible("Wait until a wall turns gold.")
+  wait(2s)
+  expect purse(tab) == "3 tokens" and easel.row(3) == plan
+}
+
+// Row 4 starts at 12.28 seconds, and its last wall is sown 9.88 later.
+test "a retry goes on at once, and can't go back to what was given up" {
+  set_time_limit(240s)
+  tab = slip_in_row_4()
+  retry_from(tab, 4)
+  wait(9.8s)
+  expect tab.texts(css(".roster small"))[..2] == ["In danger", "In danger"]
+  wait(200ms)
+  expect tab.texts(css(".roster small"))[..2] == ["Trapped", "Trapped"]
+
+  retry_from(tab, 4)
+  go_back_to(tab, 5)
+  expect readings(tab) == ["Row 4 of 9", "3 tokens", nobody] and tab.is_disabled("Later")
+  expect Easel(tab, :patch).marked_places(3).is_empty() and tab.is_enabled("Earlier")
+}
+
+test "the tally counts retries, until the field starts from its beginning" {
+  set_time_limit(240s)
+  tab = open_on_phone(:harvest)
+  tally = "Last Harvest: 0 of 8 families out, 0 openings, 0 reunions"
+  hurry_to_the_end(tab)
+  for (row, ending) in [(5, ", 1 retry"), (4, ", 2 retries"), (3, ""), (14, ", 1 retry")] {
+    retry_from(tab, row)
+    hurry_to_the_end(tab)
+    expect tab.texts(css(".tally")) == [tally + ending]
+  }
+
+  tab.click("Try again")
+  hurry_to_the_end(tab)
+  expect tab.texts(css(".tally")) == [tally]
+}
+
+test "after a retry the coach gives a later lesson again, and waits through a look back" {
+  set_time_limit(120s)
+  lesson = "The gold wall keeps two groups apart. Skip it, and their reunion earns 2 tokens."
+  tab = open_on_phone(:furrow)
+  press_at(tab, [13s, 20s])
+  expect becomes_true(20s, () => tab.is_visible("Row 5 of 7"))
+  tab.press("r")
+  expect readings(tab) == ["Row 4 of 7", "1 token", nobody]
+  wait(1s)
+  tab.press("enter")
+  wait(12s)
+  expect readings(tab) == ["Row 4 of 7", "1 token", lesson]
+
+  go_back_to(tab, 3)
+  expect tab.is_visible("Row 3 of 7")
+  tab.click("Later")
+  expect readings(tab) == ["Row 4 of 7", "1 token", nobody] and tab.is_disabled("Later")
+  tab.click("Cancel")
+  tab.click("Resume")
+  wait(4s)
+  expect readings(tab) == ["Row 4 of 7", "1 token", lesson]
+}
+
+fn wild_walls(tab: BrowserTab) -> List<Text> {
+  hurry_to_the_end(tab)
+  easel = Easel(tab, :wild)
+  List.filled_by(12, row => easel.row(row))
+}
+
+test "the Wild Field has the same walls after a retry" {
+  set_time_limit(240s)
+  tab = open_field(:wild)
+  first = wild_walls(tab)
+  retry_from(tab, 4)
+  expect wild_walls(tab) == first and tab.has_text(css(".tally"), ", 1 retry")
+}

@@ -58,13 +58,17 @@ pub fn start(field: Field) {
       and if field.seed is none { rehearsal.can_be_won(field, seed) } else { field.seed == seed }
   }
 
-  begin(field, field.seed else rehearsal.fair_seed(field, Luck.draw_seed()))
+  begin(Round(field, field.seed else rehearsal.fair_seed(field, Luck.draw_seed())))
 }
 
-pub fn start_over() { begin(@round.field, @round.seed) }
+pub fn start_over() { begin(Round(@round.field, @round.seed)) }
 
-fn begin(field: Field, seed: Int) {
-  @round = Round(field, seed)
+pub fn retry() {
+  if @phase == :looking_back { begin(@round.retry_from(@row_on_show)) }
+}
+
+fn begin(take fresh: Round) {
+  @round = fresh
   @phase = :playing
   @holders.clear()
   @stands_until = MonotonicTime.distant_past()
