@@ -166,6 +166,11 @@ button.big { min-height: 3.4rem; font-size: 1.15rem; font-weight: 700 }
 .star svg { display: block; width: 1.15rem; height: 1.15rem; color: #bfa66c }
 .star.earned svg { color: var(--dark-gold); fill: var(--gold) }
 
+.rosette svg { display: block; width: 1.3rem; height: 1.3rem; color: #1b4f9c; fill: #8fbcf5 }
+.fields .rosette { align-self: center; margin: 0 -0.45rem 0 auto }
+.rosette + .rating { margin-left: 0 }
+.prize { display: flex; justify-content: center; align-items: center; gap: 0.3rem; font-weight: 700 }
+
 .goals {
   display: flex;
   justify-content: space-around;

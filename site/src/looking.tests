@@ -168,7 +168,7 @@ pub fn press_at(tab: BrowserTab, times: [Duration], from: Duration = 0s) {
 
 pub fn purse(tab: BrowserTab) -> Text { tab.texts(css(".purse")).join("") }
 
-// This and the next function wait out the second in which a round can't be given up.
+// This and the next two functions wait out the second in which a round can't be given up.
 pub fn open_pause_menu(tab: BrowserTab) {
   tab.click("Pause")
   wait(1s)
@@ -179,6 +179,18 @@ pub fn hurry_to_the_end(tab: BrowserTab) {
   expect becomes_true(40s, () => tab.is_visible("All fields"))
   tab.key_up("f")
   wait(1s)
+}
+
+pub fn go_back_to(tab: BrowserTab, row: Int) {
+  tab.press("r")
+  for _ in 0..12 { tab.press("left") }
+  for _ in 3..row { tab.press("right") }
+  wait(1s)
+}
+
+pub fn retry_from(tab: BrowserTab, row: Int) {
+  go_back_to(tab, row)
+  tab.click("Retry from row {row}")
 }
 
 // Takes both of the coach's lessons. A perfect round also skips slot 1 of row 5, which leads the

@@ -153,6 +153,8 @@ pub fn Round.stars(self) -> Stars {
   if @outlooks.all(outlook => outlook.leader == 0) { 3 } else { 2 }
 }
 
+pub fn Round.earns_rosette(self) -> Bool { @stars() == 3 and @retries == 0 }
+
 // Whether the player is told that the plan would seal this family in.
 pub fn Round.warns_of(self, number: Int) -> Bool {
   @field.help is :coach | :warnings and @outlooks[number].is_threatened

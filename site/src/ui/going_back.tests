@@ -1,5 +1,5 @@
 import test_tabs { BrowserTab, becomes_true, css, open_tab, wait }
-import ../looking { Easel, hurry_to_the_end, open_field, open_on_phone, press_at, purse }
+import ../looking { Easel, go_back_to, hurry_to_the_end, open_field, open_on_phone, press_at, purse, retry_from }
 
 with test_tabs
 
@@ -107,18 +107,6 @@ test "from the results, a player can look back over every row, and then save the
   expect tab.is_visible("Last Harvest: 0 of 8 families out, 0 openings, 0 reunions")
   tab.click("Save the maze")
   expect becomes_true(10s, () => tab.downloads().size == 1)
-}
-
-fn go_back_to(tab: BrowserTab, row: Int) {
-  tab.press("r")
-  for _ in 0..12 { tab.press("left") }
-  for _ in 3..row { tab.press("right") }
-  wait(1s)
-}
-
-fn retry_from(tab: BrowserTab, row: Int) {
-  go_back_to(tab, row)
-  tab.click("Retry from row {row}")
 }
 
 test "Retry has the focus, waits a second, and gives back an opening that wasn't yet sown" {

@@ -1,7 +1,7 @@
 // The first screen, which explains the game and offers the fields.
 import ../rules/fields { Field }
 import ../rules/game { reunion_reward }
-import ./rating { Rating }
+import ./rating { Rating, Rosette }
 import ./records
 import ./session
 import ./settings { Switches }
@@ -27,6 +27,7 @@ pub view Menu() {
           <small>
             if field.seed is none { "Always new" } else { "{field.families} families" }
           </small>
+          if records.has_rosette(field) { <Rosette/> }
           <Rating stars={records.best(field)}/>
         </button>
       </li>

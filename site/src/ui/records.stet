@@ -1,19 +1,45 @@
 // What the browser remembers between visits.
 import json { Json }
 import storage
-import ../play/round { Stars }
+import ../play/round { Round, Stars }
 import ../rules/fields { Field }
 
 // The best result in each field, by the field's name.
 data Records { stars: Map<Text, Stars> = Map() }
 Records is Json
 
-live saved = storage.slot("records", Records {})
+fn Records.best(self, field: Field) -> Stars { @stars.get(field.name) else 0 }
 
-pub fn best(field: Field) -> Stars { @saved.value.stars.get(field.name) else 0 }
+fn Records.keep(edit self, field: Field, stars: Stars) {
+  // No record gets worse, and only this field's gets better, by no more than was earned.
+  claim every other: Field { @best(other) >= old @best(other) }
+  claim every other: Field {
+    @best(other) == old @best(other) or (other == field and @best(other) == stars)
+  }
 
-pub fn keep(field: Field, stars: Stars) {
-  @saved.change(it => it.stars[field.name] = max(stars, it.stars.get(field.name) else 0))
+  claim @best(field) >= stars
+
+  @stars[field.name] = max(stars, @best(field))
+}
+
+// The first has the rounds with no retry, as all were before there were retries. The others have a
+// key of their own, so that a tab with an older page can neither drop them nor mix the two up.
+live unretried = storage.slot("records", Records {})
+live retried = storage.slot("retried-records", Records {})
+
+pub fn best(field: Field) -> Stars {
+  max(@unretried.value.best(field), @retried.value.best(field))
+}
+
+pub fn has_rosette(field: Field) -> Bool { @unretried.value.best(field) == 3 }
+
+pub fn keep(round: Round) {
+  (field, stars) = (round.field, round.stars())
+  if round.retries == 0 {
+    @unretried.change(it => it.keep(field, stars))
+  } else {
+    @retried.change(it => it.keep(field, stars))
+  }
 }
 
 // The first field in which somebody has yet to be saved.

@@ -3,7 +3,7 @@ import ../play/narration
 import ../rules/fields { Field }
 import ./going_back { GoBackButton }
 import ./leaving { LeaveButton }
-import ./rating { Star }
+import ./rating { Rosette, Star, rosette_label }
 import ./roster { Roster }
 import ./saving { SaveButton }
 import ./session
@@ -26,6 +26,9 @@ pub view Results() {
       <div><Star is_earned={i < @stars}/><small>{goal}</small></div>
     }
   </div>
+  if session.round.earns_rosette() {
+    <p class="prize"><Rosette/><span aria-hidden="true">{rosette_label}</span></p>
+  }
   <Roster/>
   <div class="controls">
     <SaveButton/>

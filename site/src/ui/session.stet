@@ -39,9 +39,10 @@ pub live shown = @looked_at?.round else @round
 pub live is_hurrying = not @holders.is_empty()
 live speed = if @is_hurrying { hurried_speed } else if settings.is_slow { slow_speed } else { 1.0 }
 
-// The last wall settles the stars, and from then on there's no way to leave that loses them.
+// The last wall settles the stars and the rosette, and from then on no way to leave loses them.
 tested claim if @phase != :choosing and @round.game.maze.is_finished() {
   records.best(@round.field) >= @round.stars()
+    and (records.has_rosette(@round.field) or not @round.earns_rosette())
 }
 
 // It starts part of the way in, so that the first screen has a maze with several groups to show.
@@ -158,7 +159,7 @@ pub fn advance(seconds: F64) {
 fn play_on(seconds: F64) {
   (heard, was_planting) = (@round.news.size, not @round.game.maze.is_finished())
   pass_frame(seconds, Clock.monotonic())
-  if was_planting and @round.game.maze.is_finished() { records.keep(@round.field, @round.stars()) }
+  if was_planting and @round.game.maze.is_finished() { records.keep(@round) }
   announce_news(heard)
   if @round.is_over() { finish() }
 }

@@ -1,0 +1,90 @@
+import test_tabs { BrowserTab, becomes_true, css, open_blank_tab, open_tab, role, wait }
+import ../looking { Easel, hurry_to_the_end, open_on_phone, press_at, retry_from }
+
+with test_tabs
+
+// Each field's stars, with an R if it has a rosette.
+fn honors(tab: BrowserTab) -> Text {
+  List
+    .filled_by(7, i => {
+      item = ".fields li:nth-child({i + 1})"
+      rosettes = tab.count(css("{item} [aria-label='Won without a retry']"))
+      "{tab.count(css("{item} .earned"))}{"R".repeat(rosettes)}"
+    })
+    .join(" ")
+}
+
+fn shows_rosette(tab: BrowserTab) -> Bool { tab.is_visible(role(:img, "Won without a retry")) }
+
+const winning_tally = "Pumpkin Patch: 4 of 4 families out, 5 openings, 3 reunions"
+
+fn win_with_a_retry() -> BrowserTab {
+  tab = open_on_phone(:patch)
+  press_at(tab, [7s])
+  wait(18s)
+  retry_from(tab, 4)
+  press_at(tab, [21.6s, 49.9s, 50.7s, 56.4s], from: 12.28s)
+  hurry_to_the_end(tab)
+  expect tab.is_visible("{winning_tally}, 1 retry") and not shows_rosette(tab)
+  tab
+}
+
+// Reads the finished maze, and then checks the list of fields, before and after a reload.
+fn leave_with(tab: BrowserTab, wanted: Str) -> List<Text> {
+  tab.resize(1280, 800)
+  wait(200ms)
+  easel = Easel(tab, :patch)
+  walls = List.filled_by(9, row => easel.row(row))
+  tab.click("All fields")
+  expect honors(tab) == wanted
+  tab.reload()
+  expect honors(tab) == wanted
+  tab.close()
+  walls
+}
+
+test "three stars earn a rosette only with no retry, and a later retry doesn't lose it" {
+  set_time_limit(400s)
+  walls = leave_with(win_with_a_retry(), "0 3 0 0 0 0 0")
+
+  tab = open_on_phone(:patch)
+  press_at(tab, [7s, 21.6s, 49.9s, 50.7s, 56.4s])
+  wait(3.6s)
+  for button in ["Go back", "Cancel", "Resume"] { tab.click(button) }
+  hurry_to_the_end(tab)
+  expect tab.is_visible(winning_tally) and shows_rosette(tab)
+  expect leave_with(tab, "0 3R 0 0 0 0 0") == walls
+
+  expect leave_with(win_with_a_retry(), "0 3R 0 0 0 0 0") == walls
+}
+
+test "three stars from before there were retries count as a rosette, whatever is saved later" {
+  set_time_limit(240s)
+  before = open_blank_tab()
+  before.store(:local, "records", `{"stars":{"hollow":3,"hill":2}}`)
+  before.visit("/")
+  expect honors(before) == "0 0 3R 2 0 0 0"
+  before.close()
+
+  tab = open_on_phone(:hollow)
+  hurry_to_the_end(tab)
+  retry_from(tab, 10)
+  hurry_to_the_end(tab)
+  expect not shows_rosette(tab)
+  tab.reload()
+  expect honors(tab) == "0 0 3R 2 0 0 0"
+}
+
+test "a slow tractor and a retry from row 3 still earn a rosette, which is kept at the last wall" {
+  set_time_limit(240s)
+  tab = open_on_phone(:patch)
+  wait(13s)
+  retry_from(tab, 4)
+  for control in ["Pause", "Slow tractor"] { tab.click(control) }
+  retry_from(tab, 3)
+  press_at(tab, [7s, 21.6s, 49.9s, 50.7s, 56.4s].map(time => time * 10 / 6))
+  tab.key_down("f")
+  expect becomes_true(40s, () => tab.is_visible("The maze is finished. Off to the picnic!"))
+  tab.reload()
+  expect honors(tab) == "0 3R 0 0 0 0 0"
+}
