@@ -188,6 +188,9 @@ button.big { min-height: 3.4rem; font-size: 1.15rem; font-weight: 700 }
 
 @media (hover: none), (max-width: 440px) { button kbd.shortcut { display: none } }
 
+/* This keeps a roster of eight whole on a laptop. */
+@media (max-height: 790px) { .panel { gap: 0.6rem; padding-block: 0.8rem } }
+
 /* A phone on its side has no room for the roster, and the field shows the same. */
 @media (max-height: 520px) and (orientation: landscape) {
   main { grid-template-columns: 19rem minmax(0, 1fr) }
@@ -198,6 +201,21 @@ button.big { min-height: 3.4rem; font-size: 1.15rem; font-weight: 700 }
   main { grid-template: minmax(0, 1fr) auto / minmax(0, 1fr) }
   .panel { grid-row: 2; max-height: 52dvh }
   .panel .roster { display: none }
+}
+
+/* Looking back needs only one line of buttons, which leaves a phone room for a roster of letters. */
+@media (max-height: 520px) and (orientation: landscape), (max-width: 860px) and (orientation: portrait) {
+  .phase-looking_back .roster {
+    display: grid;
+    flex: none;
+    grid-template-columns: repeat(auto-fill, minmax(5rem, 1fr));
+    gap: 0.15rem;
+  }
+
+  .roster li { position: relative; gap: 0.1rem }
+  .roster strong { position: absolute; width: 1px; height: 1px; overflow: hidden; opacity: 0 }
+  .roster small { margin: 0; padding: 0 0.2rem; font-size: 0.68rem; white-space: nowrap }
+  .balloon { flex: none; width: 1rem; font-size: 0.68rem; line-height: 1.15rem }
 }
 
 @media (max-height: 720px), (max-width: 860px) and (orientation: portrait) {
@@ -216,6 +234,8 @@ button.big { min-height: 3.4rem; font-size: 1.15rem; font-weight: 700 }
   .controls .big { min-height: 3.2rem }
   .controls .skip, .phase-over .controls :is(.big, .save) { flex-basis: 45% }
   .phase-over .controls .big { font-size: 0.95rem }
+  .phase-looking_back .controls button { flex-basis: auto; min-height: 2.7rem; padding-inline: 0.5rem }
+  .phase-looking_back .controls .big { flex-basis: 9.2rem; font-size: 0.9rem }
   .goals { padding: 0.4rem }
   .goals .star svg { width: 1.6rem; height: 1.6rem }
 }

@@ -1,5 +1,5 @@
 import test_tabs { BrowserTab, css, open_tab, wait }
-import ./looking { Easel, open_field, open_pause_menu }
+import ./looking { Easel, go_back_to, hurry_to_the_end, open_field, open_pause_menu }
 import ./play/round { Round }
 import ./rules/rehearsal
 import ./rules/sketches { sketch_of }
@@ -36,6 +36,45 @@ test "the field and the controls fit on a phone, either way up, and on a small l
   expect field.height >= 360.0 and not tab.overflows_horizontally(css("html, .panel"))
   for control in tab.bounding_boxes(css(".panel button")) {
     expect control.y + control.height <= F64(height) and not control.overlaps(field)
+  }
+}
+
+fn expect_to_fit(tab: BrowserTab, height: Int) {
+  field = tab.bounding_box(css("canvas"))
+  expect field.height >= 300.0 and not tab.overflows_horizontally(css("html, .panel"))
+  for part in tab.bounding_boxes(css(".panel :is(button, .remark, .tally)")) {
+    expect part.y + part.height <= F64(height) and not part.overlaps(field)
+  }
+}
+
+test "looking back, the pause and the results of a retry fit on those screens too" {
+  set_time_limit(240s)
+  (width, height) = each((360, 640), (800, 370), (1366, 600))
+  tab = open_field(:harvest)
+  tab.resize(width, height)
+  hurry_to_the_end(tab)
+  for row in [3, 14] {
+    go_back_to(tab, row)
+    expect_to_fit(tab, height)
+    expect tab.count(css(".roster small")) == 8 and not tab.overflows_horizontally(css(".roster"))
+    expect tab.is_visible(if row == 3 { "At the gate" } else { "Trapped" })
+  }
+
+  tab.tap("Retry from row 14")
+  tab.tap("Pause")
+  expect_to_fit(tab, height)
+  tab.tap("Resume")
+  hurry_to_the_end(tab)
+  expect_to_fit(tab, height)
+}
+
+test "Go back is more than a thumb's width from every button that's pressed in haste" {
+  (width, height) = each((360, 640), (800, 370), (1280, 800))
+  tab = open_field(:patch)
+  tab.resize(width, height)
+  back = tab.bounding_box("Go back")
+  for other in tab.bounding_boxes(css(".skip, .hurry, [aria-label=Pause]")) {
+    expect max(other.x - back.x - back.width, other.y - back.y - back.height) >= 100.0
   }
 }
 
