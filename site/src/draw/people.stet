@@ -5,6 +5,7 @@ import ../play/households { Household, household }
 import ../play/point { Point, middle_of }
 import ../play/round { Round }
 import ../play/walkers { beyond_gate, picnic_spot }
+import ./balloons
 import ./brush { Pen, at, box, cream, dot, line, oval, shadow }
 
 pub fn draw_families(pen: Pen, round: Round) {
@@ -19,21 +20,11 @@ fn family(pen: Pen, round: Round, number: Int) {
   (walker, who) = (round.walkers[number], household(number))
   is_lively = walker.is_moving() or walker.whereabouts == :out
   time = round.seconds + F64(number)
-
-  // A trapped family's balloon sinks to the ground.
-  height = if round.game.families[number].is_trapped {
-    -0.08
-  } else {
-    0.5 + 0.025 * (2.0 * time).sin()
-  }
-
   oval(pen, shadow, 0.0, -0.22, 0.3, 0.08)
   for i, (x, y, size) in [(-0.16, -0.19, 1.0), (0.16, -0.19, 0.94), (0.0, -0.27, 0.7)] {
     hop = if is_lively { 0.045 * (8.0 * time + 2.0 * F64(i)).sin().abs() } else { 0.0 }
     at(pen, Point { x, y: y + hop }, () => person(pen, who, size))
   }
-
-  balloon(pen, who, Point { x: 0.3 + 0.03 * (1.3 * time).sin(), y: height })
 }
 
 // The origin is between the feet.
@@ -46,8 +37,17 @@ fn person(pen: Pen, who: Household, size: F64) {
   for x in [-0.03, 0.03] { dot(pen, "#20140c", x, 0.35, 0.012) }
 }
 
+// The strings all come first, so that none crosses a letter.
+pub fn draw_balloons(pen: Pen, round: Round) {
+  places = balloons.places(round)
+  for number, middle in places {
+    brush.path(pen, brush.ink, 0.012, [round.walkers[number].position.shifted(0.25, 0.0), middle])
+  }
+
+  for number, middle in places { balloon(pen, household(number), middle) }
+}
+
 fn balloon(pen: Pen, who: Household, middle: Point) {
-  line(pen, brush.ink, 0.012, (0.25, 0.0), (middle.x, middle.y))
   oval(pen, cream, middle.x, middle.y, 0.175, 0.195)
   oval(pen, who.color, middle.x, middle.y, 0.155, 0.175)
   brush.label(pen, "white", who.initial(), middle, 0.22)

@@ -48,5 +48,6 @@ fn Scene.paint(self, pen: Pen, round: Round, culprits: [Slot], is_still: Bool) {
   hints.draw_warnings(pen, round)
   hints.draw_lesson(pen, round)
   if not is_still { flourishes.draw_in_air(pen, round) }
+  people.draw_balloons(pen, round)
   pen.restore()
 }
