@@ -8,6 +8,9 @@ import ../play/walkers { beyond_gate, picnic_spot }
 import ./balloons
 import ./brush { Pen, at, box, cream, dot, line, oval, shadow }
 
+// The leaves on either side of a passage leave a little more than this much of it clear.
+const clear_width = 0.4
+
 pub fn draw_families(pen: Pen, round: Round) {
   var numbers = List.filled_by(round.walkers.size, number => number)
   numbers.sort_with((a, b) => round.walkers[a].position.y > round.walkers[b].position.y)
@@ -98,7 +101,7 @@ pub fn draw_blankets(pen: Pen, round: Round) {
 // Each route keeps to its own lane, so that those that share a passage can all be seen.
 pub fn draw_routes(pen: Pen, round: Round) {
   count = F64(round.walkers.size)
-  spacing = min(0.1, 0.5 / count)
+  spacing = min(0.1, clear_width / count)
   for number in 0..round.walkers.size {
     lane = spacing * (F64(number) - (count - 1.0) / 2.0)
     points = walked(round, number).map(point => point.shifted(lane, lane))
@@ -111,7 +114,7 @@ pub fn draw_routes(pen: Pen, round: Round) {
 // The game counts a step as soon as it's begun, so the line ends where the family is seen.
 fn walked(round: Round, number: Int) -> List<Point> {
   (family, walker) = (round.game.families[number], round.walkers[number])
-  var points: List<Point> = [beyond_gate(family.gate(), 1.1)]
+  var points: List<Point> = [beyond_gate(family.gate(), 1.15)]
   points.extend(family.route.map(middle_of))
   if walker.whereabouts == :out {
     points.push(Point { x: walker.position.x, y: middle_of(family.cell()).y })

@@ -1,5 +1,5 @@
-import test_tabs { wait }
-import ../looking { Easel, hex, open_on_phone, press_at }
+import test_tabs { TestColor, becomes_true, role, wait }
+import ../looking { Easel, hex, hurry_to_the_end, open_on_phone, press_at }
 
 with test_tabs
 
@@ -46,4 +46,38 @@ test "when two families stand in one cell, each one's balloon shows its letter" 
     across = List.filled_by(17, i => easel.color(middle.shifted(0.01 * F64(i - 8), 0.0)))
     expect across.any(color => min(color.r, min(color.g, color.b)) > 230)
   }
+}
+
+// The Abaras and the Holms have the two outermost lanes.
+const outermost: List<TestColor> = [
+  TestColor { r: 214, g: 51, b: 47, a: 255 },
+  TestColor { r: 125, g: 84, b: 32, a: 255 },
+]
+
+fn is_leaf(color: TestColor) -> Bool { Int(color.g) > max(Int(color.r) + 10, Int(color.b) + 50) }
+
+test "with eight families, no route in the saved picture touches the corn" {
+  set_time_limit(400s)
+  tab = open_on_phone(:harvest)
+  press_at(tab, presses)
+  hurry_to_the_end(tab)
+  for label in ["3 of 3 stars", "Won without a retry"] { expect tab.is_visible(role(:img, label)) }
+  last_button = tab.bounding_box("All fields")
+  expect last_button.y + last_button.height <= 640.0
+  tab.click("Save the maze")
+  expect becomes_true(10s, () => tab.downloads().size == 1)
+
+  // A hundredth of a cell is about a pixel.
+  easel = Easel.of_poster(tab.downloads()[0].body, :harvest)
+  var seen = 0
+  for i in 0..1100 * 1400 {
+    point = Point { x: F64(i % 1100) / 100.0, y: F64(i / 1100) / 100.0 }
+    if not outermost.has(easel.color(point)) { continue }
+    seen += 1
+    for (x, y) in [(-0.02, 0.0), (0.02, 0.0), (0.0, -0.02), (0.0, 0.02)] {
+      expect (point, is_leaf(easel.color(point.shifted(x, y)))) == (point, false)
+    }
+  }
+
+  expect seen > 10_000
 }
