@@ -43,6 +43,9 @@ fn Scene.paint(self, pen: Pen, round: Round, culprits: [Slot], is_still: Bool) {
   people.draw_gates(pen, round)
   if round.game.maze.is_finished() { people.draw_routes(pen, round) }
   machine.draw_tractor(pen, round)
+
+  // A row starts with the tractor on its first wall, and in a still it never drives off.
+  if is_still { machine.draw_plan(pen, round) }
   machine.draw_culprits(pen, culprits)
   people.draw_families(pen, round)
   hints.draw_warnings(pen, round)

@@ -17,3 +17,11 @@ test "the tractor is drawn beside the wall that the coach has stopped it at" {
   hood = Easel(tab, :furrow).color(Point { x: 5.85, y: 3.58 })
   expect hood == TestColor { r: 207, g: 59, b: 38, a: 255 }
 }
+
+test "a still shows the planned wall that's under the tractor" {
+  tab = open_field(:hollow)
+  tab.press("r")
+  wait(200ms)
+  expect Easel(tab, :hollow).color(Point { x: 0.26, y: 2.98 })
+    == TestColor { r: 181, g: 221, b: 124, a: 255 }
+}
