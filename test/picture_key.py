@@ -1,5 +1,5 @@
 #!/usr/bin/env python3
-"""Checks that the saved picture's key gives each family's own fate.
+"""Checks that the saved picture's key gives each family's own fate, and that its tally fits.
 
 A page test sees only a picture's pixels, so this notes the words as they're painted on it.
 """
@@ -9,16 +9,19 @@ NOTE_WORDS = """
   const { fillText } = CanvasRenderingContext2D.prototype, { toBlob } = HTMLCanvasElement.prototype;
   CanvasRenderingContext2D.prototype.fillText = function (text, ...rest) {
     (this.canvas.words ??= []).push(text);
+    this.letterSpacing = window.letterSpacing ?? "0px";
     fillText.call(this, text, ...rest);
   };
   HTMLCanvasElement.prototype.toBlob = function (...rest) {
     window.savedWords = this.words;
+    const margin = this.getContext("2d").getImageData(this.width - 65, 0, 65, this.height).data;
+    window.isMarginBlank = margin.every((sample, i) => sample == margin[i % 4]);
     toBlob.call(this, ...rest);
   };
 """
 
 
-def check(player):
+def the_key_gives_each_fate(player):
     player.click("Play First Furrow")
 
     # The coach is waiting at each of these.
@@ -40,4 +43,26 @@ def check(player):
     )
 
 
-play([check], NOTE_WORDS)
+def the_tally_counts_a_retry_and_fits(player):
+    player.click("Pumpkin Patch")
+    player.wait(7)
+    player.click("Skip the wall")
+    player.wait(18)
+    player.click("Go back")
+    player.retry_from(4)
+
+    # These come at about 21.6, 49.9, 50.7 and 56.4 seconds.
+    for seconds in [9.4, 28.2, 0.8, 5.8]:
+        player.wait(seconds)
+        player.click("Skip the wall")
+
+    player.wait(35)
+
+    # This stands in for a much wider typeface.
+    player.read("window.letterSpacing = '10px'")
+    player.click("Save the maze")
+    tally = "Pumpkin Patch: 4 of 4 families out, 5 openings, 3 reunions, 1 retry"
+    expect(player.read("[savedWords[1], isMarginBlank]"), [tally, True])
+
+
+play([the_key_gives_each_fate, the_tally_counts_a_retry_and_fits], NOTE_WORDS)

@@ -58,6 +58,11 @@ class Player:
         self.hold(words, "left")
         self.send_mouse("mouseReleased", "left")
 
+    def retry_from(self, row):
+        """Waits out the second, by the clock, in which the button does nothing."""
+        self.browser.becomes_true(self.tab, "!document.querySelector('[aria-disabled=true]')")
+        self.click(f"Retry from row {row}")
+
     def send_mouse(self, kind, button):
         event = {"type": kind, "button": button, "clickCount": 1, **self.point}
         self.browser.call("Input.dispatchMouseEvent", self.tab, **event)

@@ -46,11 +46,33 @@ def with_sound_off_no_note_is_started(player):
     expect((player.text("h1"), player.read("notes")), ("Lost in the corn", []))
 
 
+def old_news_is_not_sounded_again(player):
+    press_in_pumpkin_patch(player, at=7)
+    player.wait(17)
+    for button in ["Go back", "Later"]:
+        player.click(button)
+        player.wait(1)
+
+    player.retry_from(5)
+    player.wait(1)
+    expect(player.text(".remark"), "The Abaras and Brennans are trapped.")
+    expect(player.read("notes"), OPENING + REUNION + TRAPPING)
+
+    # Nor is the closing tune, on coming back to the results.
+    player.wait(50)
+    heard = player.read("notes")
+    for button, title in [("Go back", "Pumpkin Patch"), ("Cancel", "Lost in the corn")]:
+        player.click(button)
+        player.wait(1)
+        expect((player.text("h1"), player.read("notes")), (title, heard))
+
+
 play(
     [
         an_opening_and_a_reunion_each_play_their_tune,
         a_press_that_gets_no_words_still_sounds,
         with_sound_off_no_note_is_started,
+        old_news_is_not_sounded_again,
     ],
     NOTE_PITCHES,
 )
