@@ -4,7 +4,7 @@ import random { Rng }
 import ../rules/advice
 import ../rules/fields { Field, head_start }
 import ../rules/game { Game, Reunion, is_in_reach }
-import ../rules/maze { Cell, Slot }
+import ../rules/maze { Cell, Maze, Slot }
 import ../rules/passages { reaches_edge, way_between }
 import ../rules/planter
 import ./coach { Lesson }
@@ -63,7 +63,7 @@ pub type Round {
   // There's one for each row that has started, after the head start.
   row_starts: List<RowStart>,
   // How many retries have led here since the field last started from its beginning.
-  pub readonly retries: Int = 0,
+  pub readonly retries: Size = 0,
 }
   // The colors, the roster and the stars go by the outlooks, which are never out of date.
   claim are_current(@outlooks, @game)
@@ -71,6 +71,22 @@ pub type Round {
   claim if @lesson is not none {
     @tractor.leg == :passing and @game.tokens > 0 and @game.plan.first() == :corn
   }
+  // Each start that's kept is from this round's own past, so none is from a round that was given
+  // up.
+  claim every start in @row_starts { @game.grew_from(start.game) }
+  claim every i, later in @row_starts {
+    every j in 0..i { later.game.grew_from(@row_starts[j].game) }
+  }
+  // Each has the rows before its own planted, and just its own row planned.
+  claim every i, start in @row_starts {
+    start.game.maze.sown.size == (head_start + i) * @game.maze.slots_per_row()
+      and start.game.plan.size == @game.maze.slots_per_row()
+  }
+  // There's one for every row that has been planned since the head start.
+  claim @game.maze.sown.size + @game.plan.size
+    == (head_start + @row_starts.size) * @game.maze.slots_per_row()
+  // None of them ever changes, and nor does the count of retries.
+  claim every method { @keeps_past_of(old self) }
   // Neither a press nor the passing of time undoes anything.
   claim every method {
     @game.grew_from(old @game) and @is_demonstration == old @is_demonstration
@@ -84,9 +100,18 @@ pub type Round {
       or @bulletin?.what is some(:trapped(_, _) | :reunited(_, _))
   }
 
+spec fn Round.keeps_past_of(self, earlier: Round) -> Bool {
+  @retries == earlier.retries
+    and @field == earlier.field
+    and @seed == earlier.seed
+    and @row_starts.size >= earlier.row_starts.size
+    and every i, start in earlier.row_starts { identical(@row_starts[i], start) }
+}
+
 pub fn Round.new(field: Field, seed: Int, is_demonstration: Bool = false) -> Round {
   claim result.field == field and result.seed == seed
-  claim result.is_demonstration == is_demonstration
+  claim result.is_demonstration == is_demonstration and result.retries == 0
+  claim result.row_starts.size == 1 and identical(result.row_starts[0].game, result.game)
 
   var game = planter.start_game(field, seed)
   game.add_to_plan(planter.plan_row(game, field, seed))
@@ -104,6 +129,22 @@ pub fn Round.new(field: Field, seed: Int, is_demonstration: Bool = false) -> Rou
   }
 }
 
+// The claims about the page need to know that there's such a thing as a round.
+pub spec fn example() -> Round {
+  var game = Game(Maze(1, 2), [], 0)
+  game.add_to_plan([false, false])
+  Round {
+    field: :furrow,
+    seed: 0,
+    game,
+    walkers: [],
+    outlooks: [],
+    is_demonstration: false,
+    rng: random.new(0),
+    row_starts: [],
+  }
+}
+
 pub fn Round.can_go_back_to(self, row: Int) -> Bool {
   head_start <= row < head_start + @row_starts.size
 }
@@ -111,6 +152,7 @@ pub fn Round.can_go_back_to(self, row: Int) -> Bool {
 // A new round, which goes on from the start of one of this round's rows.
 pub fn Round.retry_from(self, row: Int) -> Round {
   require @can_go_back_to(row)
+  claim result.is_retry_of(self, row)
 
   start = @row_starts[row - head_start]
   is_beginning = row == head_start
@@ -131,6 +173,17 @@ pub fn Round.retry_from(self, row: Int) -> Round {
     row_starts: @row_starts[..=row - head_start],
     retries: if is_beginning { 0 } else { @retries + 1 },
   }
+}
+
+// Whether this has the maze, plan, tokens, trappings and routes that the other had at the start of
+// the row, and can go back to the same starts as far as that, and to no others.
+pub spec fn Round.is_retry_of(self, other: Round, row: Int) -> Bool {
+  other.can_go_back_to(row)
+    and identical(@game, other.row_starts[row - head_start].game)
+    and identical(@row_starts[..], other.row_starts[..=row - head_start])
+    and @field == other.field
+    and @seed == other.seed
+    and @retries == if row == head_start { 0 } else { other.retries + 1 }
 }
 
 // A round ends once the field is at rest, since its picture can be saved from then on.
@@ -322,6 +375,9 @@ fn Round.leg_seconds(self) -> F64 { @tractor.leg.seconds(@field.pace) }
 fn Round.finish_leg(edit self) -> Leg {
   proved require @lesson is none
 
+  // What's kept is the game as it is when the turn onto a row begins.
+  claim if result == :turning { identical(@row_starts.last()?.game, some(@game)) }
+
   if @game.maze.is_finished() { return :gone }
   if @tractor.leg == :passing { @sow() }
   if @game.maze.is_finished() { return :leaving }
@@ -331,7 +387,9 @@ fn Round.finish_leg(edit self) -> Leg {
 }
 
 fn Round.start_row(edit self) {
-  proved require @lesson is none
+  proved require @lesson is none and @game.plan.is_empty()
+  claim @row_starts.size == old @row_starts.size + 1
+  claim identical(@row_starts[@row_starts.size - 1].game, @game)
 
   @game.add_to_plan(planter.plan_row(@game, @field, @seed))
   @outlooks = survey(@game)

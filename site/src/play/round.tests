@@ -181,6 +181,7 @@ test "a round earns two stars if it ends in two groups, and one if anyone is tra
   var apart = Round(:hill, 1, is_demonstration: true)
   play_out(edit apart, _ => {})
   expect apart.game.free_count() == 6 and apart.game.group_count() == 2 and apart.stars() == 2
+  expect not apart.earns_rosette()
 
   var late = Round(:patch, 3)
   late.advance(8.0)

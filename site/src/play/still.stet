@@ -7,6 +7,8 @@ import ./round { Round }
 pub data Still { round: Round, culprits: List<Slot>, trapped: List<Int> }
 
 pub fn Still.new(played: Round, row: Int) -> Still {
+  claim result.round.is_retry_of(played, row) and result.round.gold_wall() is none
+
   var culprits = List<Slot>(), trapped = List<Int>()
   for news in played.news {
     if news.what is :trapped(families, wall) and wall.row == row {

@@ -23,10 +23,18 @@ fn Region.absorb(edit self, other: Region) {
 }
 
 pub fn start_game(field: Field, seed: Int) -> Game {
+  claim result.plan.is_empty() and result.maze.sown.size == head_start * result.maze.slots_per_row()
+
   var game = Game(Maze(field.columns, field.rows), field.gates(), starting_tokens)
-  for _ in 0..head_start {
+  for row in 0..head_start {
+    invariant game.plan.is_empty() and game.maze.sown.size == row * game.maze.slots_per_row()
+
     game.add_to_plan(plan_row(game, field, seed))
-    while not game.plan.is_empty() { _ = game.sow() }
+    while not game.plan.is_empty() {
+      invariant game.maze.sown.size + game.plan.size == (row + 1) * game.maze.slots_per_row()
+
+      _ = game.sow()
+    }
   }
 
   game
@@ -34,6 +42,8 @@ pub fn start_game(field: Field, seed: Int) -> Game {
 
 // Says which slots of the next row get corn, in the order that the tractor will pass them.
 pub fn plan_row(game: Game, field: Field, seed: Int) -> List<Bool> {
+  claim result.size == game.maze.slots_per_row()
+
   row = game.maze.finished_rows()
   var rng = random.stream(seed, row)
   var regions = regions_in(game, row)

@@ -34,12 +34,15 @@ pub fn best(field: Field) -> Stars {
 pub fn has_rosette(field: Field) -> Bool { @unretried.value.best(field) == 3 }
 
 pub fn keep(round: Round) {
-  (field, stars) = (round.field, round.stars())
-  if round.retries == 0 {
-    @unretried.change(it => it.keep(field, stars))
-  } else {
-    @retried.change(it => it.keep(field, stars))
-  }
+  if round.retries == 0 { return keep_unretried(round) }
+  @retried.change(it => it.keep(round.field, round.stars()))
+}
+
+// This is the only way to get a rosette.
+fn keep_unretried(round: Round) {
+  proved require round.retries == 0
+
+  @unretried.change(it => it.keep(round.field, round.stars()))
 }
 
 // The first field in which somebody has yet to be saved.

@@ -65,6 +65,10 @@ pub fn start(field: Field) {
 pub fn start_over() { begin(Round(@round.field, @round.seed)) }
 
 pub fn retry() {
+  claim if old @phase == :looking_back {
+    @round.is_retry_of(old @round, old @row_on_show) and @phase == :playing
+  }
+
   if @phase == :looking_back { begin(@round.retry_from(@row_on_show)) }
 }
 
