@@ -45,7 +45,7 @@ The first field coaches you, the second still warns you, and the third only colo
 
 ### Proved
 
-These hold for every maze, and every order of presses, steps and frames.
+These hold for every maze, and every order of presses, steps and frames. A retry is a new round, so "never" means within one round.
 
 - **A family is declared trapped exactly when no passage connects it to the unplanted edge.** That holds after every wall, and not just after every row, and it covers the word "Trapped" that the roster is given.
 - A cell is planted exactly when the tractor has passed every side that it shares with another. The tractor passes the slots of each row in turn, and starts the next row at the end where it finished.
@@ -58,6 +58,10 @@ These hold for every maze, and every order of presses, steps and frames.
 - Unless you press, nothing that's in the plan is altered, and no token is spent. A new row goes after what's already there. The demonstration on the first screen makes its own presses.
 - **Pausing and resuming change neither the maze, the plan nor the tokens,** and nor does a tap on a paused field.
 - **Nothing is sown while the tractor stands after a resume.** In a frame that ends within that time, the tractor, the maze, the plan and the tokens all stay as they were. That every resume sets that time to one second is only tested.
+- **A retry starts with exactly the maze, plan, tokens, trappings and routes that its round had at the start of that row.** The round keeps those as each row's plan appears, and they never change afterward. The still has the same, with no gold wall.
+- A retry has the same field and seed. It can go back to its own row and the earlier ones, and to nothing that was given up. Its count of retries is one higher, or none if it's from row 3.
+- **Looking back and canceling change nothing in the round.** Nor does a move to another row, or a press, a tap or a frame that comes meanwhile.
+- **Adding a result to the records makes none of them worse,** and raises only that field's, to the stars that were earned. Only a round with no retry is added to the records that give rosettes. That those are saved, and that a rosette shows for just three stars there, are only tested.
 - Tokens are earned exactly when a passage first connects two families, and you never have fewer than none.
 - Sowing a gap or an opening never traps anyone, and a trapped family stays trapped.
 - A group is exactly the families that passages connect. The groups, and the cells that each can reach, are never out of date.
@@ -67,11 +71,11 @@ These hold for every maze, and every order of presses, steps and frames.
 
 ### Where the proofs stop
 
-- Most are about a `Round`, which is what the page presses and advances. Passing a key, a tap or a frame on to it is only tested. So is passing it no key and no frame while the page is paused.
+- Most are about a `Round`, which is what the page presses and advances. Passing a key, a tap or a frame on to it is only tested.
 - They rest on a few short definitions in `rules/maze.stet`. Claims there say what each means, and they're also tried on examples and against a separate flood fill.
 - They'd still hold if the tractor or the families never moved, or if a family were drawn away from its route. Only tests rule those out.
 - That a field which passes its rehearsal can be won in real time is only tested, on the six set fields and 25 wild ones. Nothing proves that the search for such a seed ends.
-- The proofs about pausing, and that the page uses that seed, rest on Stet's experimental model of a page.
+- The proofs about pausing, looking back and which row is retried, and that the page uses that seed, rest on Stet's experimental model of a page.
 - A claim says nothing about a call that panics or never ends. That a round always ends, with every free family out, is only tested.
 
 ### Checked as it runs
@@ -83,12 +87,16 @@ A step that a family has planned must be allowed, a free or reunited family's wa
 - That the canvas shows what the rules say: the walls, the hedge and its gates, the plan in both directions, the gold wall, the openings and the colors. That the panel does too.
 - That families stay out of the corn and the hedge as they glide between cells, and that the news names each trapped family once.
 - That each wall is gold for a whole pass before it's sown, as long as you have a token and anyone is still free. That a page which stalls loses time, so the tractor doesn't leap past a wall unless you're hurrying.
-- The controls, the warnings, the coach's lessons and what the browser remembers. That a finished maze's stars are in the records is tested after every event of every page test.
+- The controls, the warnings, the coach's lessons and what the browser remembers. That a finished maze's stars and rosette are in the records is tested after every event of every page test.
+- Which row looking back opens on, which walls it marks and whom it names. The last two are compared with a plain model, which sows the maze again.
+- That a retry also restores the time, the news, the lessons and where the families are heading, and that the same openings then lead to the same maze.
+- That no balloon covers a letter, and that with eight families no route in the saved picture touches the corn.
+- That the controls and the field fit on a phone, either way up, with Go back clear of the other buttons.
 - That the canvas comes back after the browser's graphics are reset. That's `test/graphics_reset.py`.
 - The routes on the finished maze, step by step, for families that got out and for those that didn't.
 - The saved picture. It's decoded, and its walls, its routes and the colors of its key are compared with the round that was played. It can't be saved until the field is at rest.
-- That the picture's key gives each family's own fate (`test/picture_key.py`), and that only the main mouse button hurries (`test/hurry_button.py`).
-- That no note is started with Sound off, and which notes an opening, a reunion, a trapping and a press with no gold wall play with it on (`test/sound.py`).
+- That the picture's key gives each family's own fate, that its tally counts a retry and fits (`test/picture_key.py`), and that only the main mouse button hurries (`test/hurry_button.py`).
+- That no note is started with Sound off, and which notes an opening, a reunion, a trapping and a press with no gold wall play with it on. That looking back and retrying sound no old news (`test/sound.py`).
 
 Nothing tests how the sounds sound, or the words that are painted on the field.
 
@@ -104,15 +112,20 @@ Nothing tests how the sounds sound, or the words that are painted on the field.
 - The news of a trapping stays on the line for five seconds of the round, or two while a family is being warned of. A later trapping, reunion or lesson may replace it. A press gets no words on the line only while a trapping is there. It still sounds and is acted out on the field, so "No tokens" may float above the tractor.
 - A wall stays gold in a pause. Space resumes, unless another button or a switch has the focus.
 - Only the tractor stands after a resume, so the families walk on and the news ages. Pausing again gives a fresh second. A new round, or one that's started over, gets none.
-- A round, or a maze that hasn't been saved, doesn't outlast a reload. Only the stars and the switches do.
+- A still leaves out the short animations, such as "Trapped!", and shows the plan over the tractor, so that every wall can be seen. A marked wall is red, with a cross.
+- A retry keeps the news from before its row, so what was on the line then stays for the rest of its time, silently.
+- Go back is in the panel's top left corner, away from Skip, Hurry and Pause. A phone has no roster during play, but shows one of letters while looking back.
+- When families come together, their balloons rise one above another. Balloons are drawn over everything else.
+- The routes' lanes are narrowed with five families or more.
+- A round, or a maze that hasn't been saved, doesn't outlast a reload. Only the stars, the rosettes and the switches do. Stars that were won with a retry are saved under a key of their own, which an older page doesn't read or overwrite.
 
 ## The code
 
 | In site/src | What it holds |
 |-|-|
 | rules/ | The maze, its passages, the game and the planter, with the claims. Start at `game.stet` |
-| play/ | A round as it unfolds in time, and the words for it, with no browser. The claims about a press and the stars are in `round.stet` |
+| play/ | A round as it unfolds in time, and the words for it, with no browser. The claims about a press, a retry and the stars are in `round.stet` |
 | draw/ | The painting of the canvas and the saved picture |
-| ui/ | The page's state, its controls and its panel. The claims about a pause are in `session.stet` |
+| ui/ | The page's state, its controls and its panel. The claims about a pause and looking back are in `session.stet`, and those about the records in `records.stet` |
 
-Of Stet's own parts, it uses the look, icons, shortcuts and toasts. It leaves out dialog, since the pause menu and the results have to leave the maze in view. It leaves out tooltips, since every button but Pause has its words on it. The game's news goes in one fixed line and not in toasts, which would cover the field.
+Of Stet's own parts, it uses the look, icons, shortcuts and toasts. It leaves out dialog, since the pause menu, looking back and the results have to leave the maze in view. It leaves out tooltips, since every button but Pause has its words on it. The game's news goes in one fixed line and not in toasts, which would cover the field.

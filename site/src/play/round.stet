@@ -71,8 +71,7 @@ pub type Round {
   claim if @lesson is not none {
     @tractor.leg == :passing and @game.tokens > 0 and @game.plan.first() == :corn
   }
-  // Each start that's kept is from this round's own past, so none is from a round that was given
-  // up.
+  // The starts that are kept are this round's own past, in order, with nothing that was given up.
   claim every start in @row_starts { @game.grew_from(start.game) }
   claim every i, later in @row_starts {
     every j in 0..i { later.game.grew_from(@row_starts[j].game) }
