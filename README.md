@@ -22,7 +22,16 @@ It's written in Stet, whose pages are experimental. It has been tried only in Ch
 - Each family's letter is on its balloon, and can be read even when families stand in one cell.
 - A button that gives up a round does nothing for its first second, in case you were pressing for a wall.
 
-The first field coaches you, the second still warns you, and the third only colors the passages. After that you trace them yourself. The Wild Field is new each time.
+The first field coaches you, the second still warns you, and the third only colors the passages. After that you trace them yourself. The Wild Field is new each time that you choose it.
+
+### A Wild Field's number
+
+- Every Wild Field has a number from 0 to 999999, and the six set fields have none. **The same number and the same openings always give the same maze,** in any browser and on any day.
+- A round's name includes it, as in "Wild Field 4821": in the heading, and before the tally in the results and the saved picture. That picture's file is "wild-field-4821-maze.png".
+- Start over, Try again, Play again and a retry keep the number. Wild Field in the list, and the buttons that offer it, start a new one.
+- **To play one again,** type its number in the box below the list, and press Enter or Play this number. Spaces at either end and leading zeros are ignored.
+- Anything else starts nothing, and stays in the box. "Type a number from 0 to 999999." is shown until the text is next changed.
+- A field that's typed in is a Wild Field like any other. Its stars and rosette go into the Wild Field's one record.
 
 ### Looking back
 
@@ -117,6 +126,8 @@ Nothing tests how the sounds sound, or the words that are painted on the field.
 - Go back is in the panel's top left corner, away from Skip, Hurry and Pause. A phone has no roster during play, but shows one of letters while looking back.
 - When families come together, their balloons rise one above another. Balloons are drawn over everything else.
 - The routes' lanes are narrowed with five families or more.
+- Every number gives a field that can be won, and keeps the number that was typed. A number is its own seed, unless that fails its rehearsal. Then it gets the first that passes of the seeds a million, two million and so on above it, so that no two numbers share a seed.
+- Leading zeros don't count toward the six digits, so "0004821" is 4821. Only the digits 0 to 9 are read.
 - A round, or a maze that hasn't been saved, doesn't outlast a reload. Only the stars, the rosettes and the switches do. Stars that were won with a retry are saved under a key of their own, which an older page doesn't read or overwrite.
 
 ## The code
