@@ -3,6 +3,7 @@ import ./looking { Easel, go_back_to, hurry_to_the_end, open_field, open_pause_m
 import ./play/round { Round }
 import ./rules/rehearsal
 import ./rules/sketches { sketch_of }
+import ./rules/wild { WildNumber }
 
 with test_tabs
 
@@ -106,18 +107,18 @@ test "the wild field is the same when it's started over, and new when it's chose
   expect first_rows(tab) != first
 }
 
-type FixedLuck { seed: Int }
+type FixedLuck { number: WildNumber }
 
 FixedLuck is Luck {
-  fn draw_seed(self) -> Int { @seed }
+  fn draw_number(self) -> WildNumber { @number }
 }
 
-test "a wild field that can't be won is passed over" with Luck = FixedLuck { seed: 7 } {
-  expect not rehearsal.can_be_won(:wild, 7) and rehearsal.can_be_won(:wild, 8)
+test "a wild field that can't be won is passed over" with Luck = FixedLuck { number: 7 } {
+  expect not rehearsal.can_be_won(:wild, 7) and rehearsal.can_be_won(:wild, 1_000_007)
   shown = first_rows(open_field(:wild))
-  for seed in [7, 8] {
+  for seed in [7, 8, 1_000_007] {
     game = Round(:wild, seed).game
-    expect (shown == [sketch_of(game, 1), sketch_of(game, 2)]) == (seed == 8)
+    expect (shown == [sketch_of(game, 1), sketch_of(game, 2)]) == (seed == 1_000_007)
   }
 }
 

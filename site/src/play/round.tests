@@ -1,4 +1,5 @@
 import ../rules/rehearsal
+import ../rules/wild
 import ./point { Point, middle_of_slot }
 
 fn play_out(edit round: Round, check: fn(Round)) {
@@ -82,7 +83,23 @@ test "each set field can be won in real time, by the player's own presses" {
 
 test "a wild field that's won in rehearsal can be won in real time" {
   drawn = 41_666 * each(0..25)
-  expect play_carefully(:wild, rehearsal.fair_seed(:wild, drawn)).stars() == 3
+  expect play_carefully(:wild, wild.fair_seed(drawn)).stars() == 3
+}
+
+test "a number and its openings give one maze, whatever the frame rate and however late each press" {
+  set_time_limit(120s)
+  seed = wild.fair_seed(each(7, 4821))
+  wanted = rehearsal.rehearse(:wild, seed, game => advice.should_press(game)).maze
+  (frame, is_late) = each((0.017, false), (0.1, true), (0.4, false))
+  var round = Round(:wild, seed)
+  while not round.game.maze.is_finished() {
+    round.advance(frame)
+    turn = wanted.turn_of(round.gold_wall() else continue)
+    is_due = not is_late or turn == round.game.maze.sown.size
+    if is_due and wanted.sown[turn] == :opening { round.press() }
+  }
+
+  expect round.game.maze == wanted and round.game.openings() >= 5
 }
 
 test "the tractor never jumps, and is beside the wall that it marks" {

@@ -19,12 +19,3 @@ pub fn can_be_won(field: Field, seed: Int) -> Bool {
   game = rehearse(field, seed, now => advice.should_press(now))
   game.free_count() == field.families and game.group_count() == 1
 }
-
-// Most seeds can be won, so this seldom has to try more than two.
-pub fn fair_seed(field: Field, first: Int) -> Int {
-  claim can_be_won(field, result)
-
-  var seed = first
-  while not can_be_won(field, seed) { seed += 1 }
-  seed
-}

@@ -1,18 +1,14 @@
 import ./maze { Cell, Maze }
+import ./wild
 
 test "a careful player can save and reunite everyone in every field" {
   field = each(Field.all)
-  expect can_be_won(field, field.seed else fair_seed(field, 7))
+  expect can_be_won(field, field.seed else wild.fair_seed(7))
 }
 
 test "a player who never presses loses everyone" {
   field = each(Field.all)
   expect rehearse(field, field.seed else 7, _ => false).free_count() == 0
-}
-
-test "a wild field's seed is passed over if it can't be won" {
-  expect not can_be_won(:wild, 7)
-  expect fair_seed(:wild, 7) == 8
 }
 
 test "a game starts with every family free and apart" (field: Field, seed: u32) {

@@ -1,10 +1,12 @@
-// Where a Wild Field's seed comes from. It's a port so that a test can choose an unlucky one.
+import ../rules/wild { WildNumber, number_count }
+
+// Where a new Wild Field's number comes from. It's a port so that a test can choose an unlucky one.
 pub port Luck {
-  draw_seed() -> Int
+  draw_number() -> WildNumber
 }
 
 pub data RandomLuck {}
 
 pub RandomLuck is Luck {
-  fn draw_seed(self) -> Int { Random.below(1_000_000) }
+  fn draw_number(self) -> WildNumber { Random.below(number_count) }
 }

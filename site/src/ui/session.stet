@@ -3,6 +3,7 @@ import ../play/round { Round }
 import ../play/still { Still, first_row_to_show }
 import ../rules/fields { Field }
 import ../rules/rehearsal
+import ../rules/wild
 import ./luck { Luck }
 import ./records
 import ./settings
@@ -59,7 +60,7 @@ pub fn start(field: Field) {
       and if field.seed is none { rehearsal.can_be_won(field, seed) } else { field.seed == seed }
   }
 
-  begin(Round(field, field.seed else rehearsal.fair_seed(field, Luck.draw_seed())))
+  begin(Round(field, field.seed else wild.fair_seed(Luck.draw_number())))
 }
 
 pub fn start_over() { begin(Round(@round.field, @round.seed)) }
