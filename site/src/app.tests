@@ -97,14 +97,14 @@ fn first_rows(tab: BrowserTab) -> List<Text> {
 
 test "the wild field is the same when it's started over, and new when it's chosen again" {
   tab = open_field(:wild)
-  first = first_rows(tab)
+  (first, name) = (first_rows(tab), tab.texts(css("h1")))
   open_pause_menu(tab)
   tab.click("Start over")
-  expect first_rows(tab) == first
+  expect first_rows(tab) == first and tab.texts(css("h1")) == name
   open_pause_menu(tab)
   tab.click("All fields")
   tab.click(css(".fields button", showing: "Wild Field"))
-  expect first_rows(tab) != first
+  expect first_rows(tab) != first and tab.texts(css("h1")) != name
 }
 
 type FixedLuck { number: WildNumber }
@@ -115,7 +115,9 @@ FixedLuck is Luck {
 
 test "a wild field that can't be won is passed over" with Luck = FixedLuck { number: 7 } {
   expect not rehearsal.can_be_won(:wild, 7) and rehearsal.can_be_won(:wild, 1_000_007)
-  shown = first_rows(open_field(:wild))
+  tab = open_field(:wild)
+  expect tab.texts(css("h1")) == ["Wild Field 7"]
+  shown = first_rows(tab)
   for seed in [7, 8, 1_000_007] {
     game = Round(:wild, seed).game
     expect (shown == [sketch_of(game, 1), sketch_of(game, 2)]) == (seed == 1_000_007)

@@ -89,6 +89,11 @@ pub fn standing(round: Round, number: Int) -> Remark {
   }
 }
 
+pub fn name(round: Round) -> Text {
+  number = round.wild_number() else return round.field.title
+  "{round.field.title} {number}"
+}
+
 pub fn headline(round: Round) -> Str {
   match round.stars() {
     0 => "Lost in the corn"

@@ -69,3 +69,11 @@ test "a press in a trapping's last moment isn't told afterward, but the next pre
   round.press()
   expect line(round) == "Wait until a wall turns gold."
 }
+
+test "only a Wild Field's name has a number, with no commas or leading zeros" {
+  names = [0, 4821, 999_999, 1_000_007].map(seed => name(Round(:wild, seed)))
+  expect names == ["Wild Field 0", "Wild Field 4821", "Wild Field 999999", "Wild Field 7"]
+  for field in Field.all {
+    if field.seed is some(seed) { expect name(Round(field, seed)) == field.title }
+  }
+}

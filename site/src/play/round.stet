@@ -7,6 +7,7 @@ import ../rules/game { Game, Reunion, is_in_reach }
 import ../rules/maze { Cell, Maze, Slot }
 import ../rules/passages { reaches_edge, way_between }
 import ../rules/planter
+import ../rules/wild { WildNumber }
 import ./coach { Lesson }
 import ./outlook { Outlook, are_current, survey }
 import ./tractor { Leg, Tractor }
@@ -142,6 +143,11 @@ pub spec fn example() -> Round {
     rng: random.new(0),
     row_starts: [],
   }
+}
+
+// It's read from the seed, so whatever keeps the field keeps its number. A set field has none.
+pub fn Round.wild_number(self) -> WildNumber? {
+  if @field == :wild { wild.number_of(@seed) } else { none }
 }
 
 pub fn Round.can_go_back_to(self, row: Int) -> Bool {

@@ -20,7 +20,7 @@ pub view Dashboard() {
   <header>
     if session.phase != :looking_back { <GoBackButton/> }
     <hgroup>
-      <h1>{@field.title}</h1>
+      <h1>{narration.name(session.round)}</h1>
       <p class="progress">"Row {@row} of {@field.rows}"</p>
     </hgroup>
     if session.phase == :playing {

@@ -2,13 +2,14 @@ import browser
 import icons { Icon }
 import widgets/toasts
 import ../draw/poster
+import ../play/narration
 import ./session
 
 action save_maze() {
   skip if running
 
   // The player may start another round while the picture is being encoded.
-  name = "{session.round.field.title.lower_ascii().replace(" ", "-")}-maze.png"
+  name = "{narration.name(session.round).lower_ascii().replace(" ", "-")}-maze.png"
   if await poster.paint(session.round).blob("image/png") is some(picture) {
     Files.download(File([picture], name, type: "image/png"))
   } else {

@@ -11,8 +11,9 @@ with test_tabs
 test "the finished maze is saved as a picture" {
   set_time_limit(120s)
   tab = open_field(:patch)
-  expect not tab.is_visible("Save the maze")
+  expect tab.texts(css("h1")) == ["Pumpkin Patch"] and not tab.is_visible("Save the maze")
   hurry_to_the_end(tab)
+  expect tab.texts(css(".tally"))[0].starts_with("Pumpkin Patch: ")
   tab.click("Save the maze")
   tab.click("All fields")
   expect becomes_true(10s, () => tab.downloads().size == 1)
