@@ -93,6 +93,18 @@ button.big { min-height: 3.4rem; font-size: 1.15rem; font-weight: 700 }
 
 .fields small { color: var(--faded-ink) }
 
+#number-box {
+  display: grid;
+  grid-template-columns: minmax(0, 1fr) auto;
+  gap: 0.3rem 0.5rem;
+  scroll-margin: 0.5rem;
+}
+
+/* A phone zooms in on a box whose text is any smaller, and stays zoomed for the round. */
+#number-box input { width: 100%; font-size: 1rem }
+#number-box :is(input, button) { align-self: end; height: 2.5rem }
+#number-refusal { grid-column: 1 / -1; margin: 0; color: #a02c10; font-weight: 700 }
+
 .switches { display: flex; justify-content: center; gap: 1.5rem; width: 100%; padding-top: 0.3rem }
 
 /* A round */

@@ -143,8 +143,7 @@ fn passes_over(stops: [Point], point: Point) -> Bool {
 
 // Starts a field, at a low frame rate so that a whole round is quick to play.
 pub fn open_field(field: Field) -> BrowserTab {
-  tab = open_tab("/")
-  tab.set_frame_rate(5)
+  tab = open_menu()
   tab.click(css(".fields button", showing: field.title))
   tab
 }
@@ -154,6 +153,17 @@ pub fn open_on_phone(field: Field) -> BrowserTab {
   tab = open_field(field)
   tab.resize(360, 640)
   tab
+}
+
+pub fn open_menu(browser: Str = "tab") -> BrowserTab {
+  tab = open_tab("/", browser: browser)
+  tab.set_frame_rate(5)
+  tab
+}
+
+pub fn play_number(tab: BrowserTab, typed: Str) {
+  tab.type("Wild Field number", typed)
+  tab.click("Play this number")
 }
 
 // The times are the round's own, and `from` is what that is now.
@@ -191,6 +201,13 @@ pub fn go_back_to(tab: BrowserTab, row: Int) {
 pub fn retry_from(tab: BrowserTab, row: Int) {
   go_back_to(tab, row)
   tab.click("Retry from row {row}")
+}
+
+// Plays a Wild Field out, and reads the finished maze.
+pub fn wild_walls(tab: BrowserTab) -> List<Text> {
+  hurry_to_the_end(tab)
+  easel = Easel(tab, :wild)
+  List.filled_by(12, row => easel.row(row))
 }
 
 // Takes both of the coach's lessons. A perfect round also skips slot 1 of row 5, which leads the

@@ -1,4 +1,5 @@
 // A Wild Field's number, and the seed that it stands for.
+import unicode
 import ./rehearsal { can_be_won }
 
 pub const number_count = 1_000_000
@@ -16,3 +17,8 @@ pub fn fair_seed(number: WildNumber) -> Int {
 }
 
 pub fn number_of(seed: Int) -> WildNumber { seed.floor_mod(number_count) }
+
+// Spaces at either end and leading zeros are ignored.
+pub fn parse_number(typed: Str) -> WildNumber? {
+  WildNumber.of(try unicode.trim(typed).bytes.parse_digits(10))
+}

@@ -32,3 +32,18 @@ test "a number has the maze that it always had, with no openings and with a care
   expect fingerprint(rehearse(:wild, seed, _ => false)) == idle
   expect fingerprint(rehearse(:wild, seed, game => advice.should_press(game))) == careful
 }
+
+test "spaces at either end and leading zeros are ignored" {
+  typed = each("4821", " 004821 ", "0004821", "\t4821\u{a0}", "{"0".repeat(10_000)}4821")
+  expect parse_number(typed) == 4821
+  expect parse_number("0") == 0 and parse_number("000000") == 0
+  expect parse_number("999999") == 999_999
+}
+
+test "nothing else is a number" {
+  for typed in ["", " ", "+42", "-0", "4.0", "1e3", "0x1f", "4_821", "0 1", "４２", "01000000"] {
+    expect (typed, parse_number(typed)) == (typed, none)
+  }
+
+  expect parse_number("9".repeat(10_000)) is none
+}

@@ -1,5 +1,5 @@
 import test_tabs { BrowserTab, becomes_true, css, open_tab, wait }
-import ../looking {
+import ../looking { wild_walls,
   Easel, go_back_to, hurry_to_the_end, open_field, open_on_phone, press_at, purse, retry_from,
 }
 
@@ -190,12 +190,6 @@ test "after a retry the coach gives a later lesson again, and waits through a lo
   tab.click("Resume")
   wait(4s)
   expect readings(tab) == ["Row 4 of 7", "1 token", lesson]
-}
-
-fn wild_walls(tab: BrowserTab) -> List<Text> {
-  hurry_to_the_end(tab)
-  easel = Easel(tab, :wild)
-  List.filled_by(12, row => easel.row(row))
 }
 
 test "the Wild Field has the same walls after a retry" {

@@ -1,6 +1,7 @@
 // The first screen, which explains the game and offers the fields.
 import ../rules/fields { Field }
 import ../rules/game { reunion_reward }
+import ./number_box { NumberBox }
 import ./rating { Rating, Rosette }
 import ./records
 import ./session
@@ -33,5 +34,6 @@ pub view Menu() {
       </li>
     }
   </ul>
+  <NumberBox/>
   <Switches/>
 }

@@ -3,7 +3,7 @@ import ../play/round { Round }
 import ../play/still { Still, first_row_to_show }
 import ../rules/fields { Field }
 import ../rules/rehearsal
-import ../rules/wild
+import ../rules/wild { WildNumber }
 import ./luck { Luck }
 import ./records
 import ./settings
@@ -62,6 +62,8 @@ pub fn start(field: Field) {
 
   begin(Round(field, field.seed else wild.fair_seed(Luck.draw_number())))
 }
+
+pub fn start_wild(number: WildNumber) { begin(Round(:wild, wild.fair_seed(number))) }
 
 pub fn start_over() { begin(Round(@round.field, @round.seed)) }
 
