@@ -65,4 +65,20 @@ def the_tally_counts_a_retry_and_fits(player):
     expect(player.read("[savedWords[1], isMarginBlank]"), [tally, True])
 
 
-play([the_key_gives_each_fate, the_tally_counts_a_retry_and_fits], NOTE_WORDS)
+def the_tally_gives_a_wild_fields_number(player):
+    player.type("Wild Field number", "4821")
+    player.click("Play this number")
+    player.wait(95)
+    player.click("Save the maze")
+    tally = "Wild Field 4821: 0 of 6 families out, 0 openings, 0 reunions"
+    expect(player.read("[savedWords[1], isMarginBlank]"), [tally, True])
+
+
+play(
+    [
+        the_key_gives_each_fate,
+        the_tally_counts_a_retry_and_fits,
+        the_tally_gives_a_wild_fields_number,
+    ],
+    NOTE_WORDS,
+)

@@ -58,6 +58,10 @@ class Player:
         self.hold(words, "left")
         self.send_mouse("mouseReleased", "left")
 
+    def type(self, label, text):
+        self.click(label)
+        self.browser.call("Input.insertText", self.tab, text=text)
+
     def retry_from(self, row):
         """Waits out the second, by the clock, in which the button does nothing."""
         self.browser.becomes_true(self.tab, "!document.querySelector('[aria-disabled=true]')")

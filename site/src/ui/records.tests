@@ -1,5 +1,9 @@
 import test_tabs { BrowserTab, becomes_true, css, open_blank_tab, open_tab, role, wait }
-import ../looking { Easel, hurry_to_the_end, open_on_phone, press_at, retry_from }
+import ../looking {
+  Easel, hurry_to_the_end, open_on_phone, open_menu, open_pause_menu, play_number, press_at,
+  retry_from,
+}
+import ../play/round { Round }
 
 with test_tabs
 
@@ -87,4 +91,42 @@ test "a slow tractor and a retry from row 3 still earn a rosette, which is kept 
   expect becomes_true(40s, () => tab.is_visible("The maze is finished. Off to the picnic!"))
   tab.reload()
   expect honors(tab) == "0 3R 0 0 0 0 0"
+}
+
+// This presses just after the demonstration would have.
+fn win_wild_field(tab: BrowserTab, seed: Int) {
+  var shown = Round(:wild, seed, is_demonstration: true), waited = 0.0
+  shown.advance(200.0)
+  for news in shown.news.filter(item => item.what is :opened(_)) {
+    while waited < news.at + 0.25 {
+      wait(200ms)
+      waited += 0.2
+    }
+
+    tab.press("space")
+  }
+
+  hurry_to_the_end(tab)
+  expect tab.is_visible("All out, all together!") and shows_rosette(tab)
+}
+
+test "a won number can be played again or left for a new one, and all share one record" {
+  set_time_limit(400s)
+  tab = open_menu()
+  tab.resize(360, 640)
+  play_number(tab, "4821")
+  win_wild_field(tab, 4821)
+  button = each("Play again", "Next: Wild Field")
+  tab.click(button)
+  name = tab.texts(css("h1"))[0]
+  expect name.starts_with("Wild Field ") and (name == "Wild Field 4821") == (button == "Play again")
+
+  open_pause_menu(tab)
+  tab.click("All fields")
+  play_number(tab, "42")
+  hurry_to_the_end(tab)
+  expect tab.is_visible("Lost in the corn")
+  tab.reload()
+  expect tab.count(css(".fields li")) == 7 and honors(tab) == "0 0 0 0 0 0 3R"
+  expect tab.texts(css(".fields li:last-child :is(strong, small)")) == ["Wild Field", "Always new"]
 }
