@@ -1,5 +1,8 @@
 import test_tabs { BrowserTab, css, open_tab, wait }
-import ./looking { Easel, go_back_to, hurry_to_the_end, open_field, open_pause_menu }
+import ./looking {
+  Easel, go_back_to, hurry_to_the_end, open_field, open_menu, open_pause_menu, play_number,
+  retry_from,
+}
 import ./play/round { Round }
 import ./rules/rehearsal
 import ./rules/sketches { sketch_of }
@@ -66,6 +69,45 @@ test "looking back, the pause and the results of a retry fit on those screens to
   expect_to_fit(tab, height)
   tab.tap("Resume")
   hurry_to_the_end(tab)
+  expect_to_fit(tab, height)
+}
+
+// The panel scrolls, so a part that's outside it can't be seen.
+fn expect_in_panel(tab: BrowserTab, target: Str) {
+  (part, panel) = (tab.bounding_box(target), tab.bounding_box(css(".panel")))
+  expect panel.x <= part.x and part.x + part.width <= panel.x + panel.width
+  expect panel.y <= part.y and part.y + part.height <= panel.y + panel.height
+}
+
+fn expect_whole_name(tab: BrowserTab, height: Int) {
+  expect tab.texts(css("h1")) == ["Wild Field 999999"] and not tab.overflows_horizontally(css("h1"))
+  expect_in_panel(tab, css("h1"))
+  expect_to_fit(tab, height)
+  name = tab.bounding_box(css("h1"))
+  for button in tab.bounding_boxes(css("header button")) { expect not button.overlaps(name) }
+}
+
+test "the number's box, its message and the longest name fit on those screens" {
+  set_time_limit(240s)
+  (width, height) = each((360, 640), (800, 370), (1366, 600))
+  tab = open_menu()
+  tab.resize(width, height)
+  play_number(tab, "corn")
+  for part in ["input", "button", "p"] { expect_in_panel(tab, css("#number-box {part}")) }
+  expect not tab.overflows_horizontally(css("html, .panel"))
+
+  tab.type("Wild Field number", "999999")
+  for button in ["Play this number", "Pause", "Go back", "Cancel", "Resume"] {
+    tab.tap(button)
+    expect_whole_name(tab, height)
+  }
+
+  hurry_to_the_end(tab)
+  retry_from(tab, 12)
+  hurry_to_the_end(tab)
+  expect tab.has_text(css(".tally"), "Wild Field 999999: ")
+    and tab.has_text(css(".tally"), "1 retry")
+  expect_in_panel(tab, css(".tally"))
   expect_to_fit(tab, height)
 }
 

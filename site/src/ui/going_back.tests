@@ -1,7 +1,7 @@
 import test_tabs { BrowserTab, becomes_true, css, open_tab, wait }
 import ../looking {
-  wild_walls, Easel, go_back_to, hurry_to_the_end, open_field, open_on_phone, press_at, purse,
-  retry_from,
+  Easel, go_back_to, hurry_to_the_end, open_field, open_on_phone, press_at, purse, retry_from,
+  wild_walls,
 }
 
 with test_tabs
