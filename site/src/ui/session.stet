@@ -60,12 +60,25 @@ pub fn start(field: Field) {
       and if field.seed is none { rehearsal.can_be_won(field, seed) } else { field.seed == seed }
   }
 
+  // The number that a new Wild Field shows is one that leads to its seed.
+  claim if field == :wild {
+    @round.wild_number() is some(shown) and @round.seed == wild.fair_seed(shown)
+  }
+
   begin(Round(field, field.seed else wild.fair_seed(Luck.draw_number())))
 }
 
-pub fn start_wild(number: WildNumber) { begin(Round(:wild, wild.fair_seed(number))) }
+pub fn start_wild(number: WildNumber) {
+  claim @round.wild_number() == number and @round.seed == wild.fair_seed(number)
 
-pub fn start_over() { begin(Round(@round.field, @round.seed)) }
+  begin(Round(:wild, wild.fair_seed(number)))
+}
+
+pub fn start_over() {
+  claim @round.field == old @round.field and @round.seed == old @round.seed
+
+  begin(Round(@round.field, @round.seed))
+}
 
 pub fn retry() {
   claim if old @phase == :looking_back {
