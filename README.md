@@ -76,15 +76,17 @@ These hold for every maze, and every order of presses, steps and frames. A retry
 - A group is exactly the families that passages connect. The groups, and the cells that each can reach, are never out of date.
 - You get one star if only some families have a way out, two if they all do, and three if they're also one group.
 - The coach never waits for a press that would be refused.
-- When you choose the Wild Field, its seed is one that has passed a rehearsal, in which a scripted player plays it through.
+- Whether you choose the Wild Field or type its number, its seed is one that has passed a rehearsal, in which a scripted player plays it through.
+- **A Wild Field's number leads back to its seed.** One from the list has the seed that typing its number gives, and one that's typed has the number that was typed. Start over and a retry keep the seed, and the number is read from that. That the heading, the tally and the picture give this number is only tested.
+- With the spaces at its ends left off, a text is accepted exactly when it's all digits and spells at most 999999, and it's read as that number. So every number can be typed as it's shown. That the box starts that field, or gives its message, is only tested.
 
 ### Where the proofs stop
 
 - Most are about a `Round`, which is what the page presses and advances. Passing a key, a tap or a frame on to it is only tested.
 - They rest on a few short definitions in `rules/maze.stet`. Claims there say what each means, and they're also tried on examples and against a separate flood fill.
 - They'd still hold if the tractor or the families never moved, or if a family were drawn away from its route. Only tests rule those out.
-- That a field which passes its rehearsal can be won in real time is only tested, on the six set fields and 25 wild ones. Nothing proves that the search for such a seed ends.
-- The proofs about pausing, looking back and which row is retried, and that the page uses that seed, rest on Stet's experimental model of a page.
+- That a field which passes its rehearsal can be won in real time is only tested, on the six set fields and 25 wild ones. Nothing proves that the search for such a seed ends. Of 8,000 numbers that were tried once, 23% needed a second seed and none needed more than seven.
+- The proofs about pausing, looking back and which row is retried, and which seed the page uses, rest on Stet's experimental model of a page.
 - A claim says nothing about a call that panics or never ends. That a round always ends, with every free family out, is only tested.
 
 ### Checked as it runs
@@ -99,12 +101,13 @@ A step that a family has planned must be allowed, a free or reunited family's wa
 - The controls, the warnings, the coach's lessons and what the browser remembers. That a finished maze's stars and rosette are in the records is tested after every event of every page test.
 - Which row looking back opens on, which walls it marks and whom it names. The last two are compared with a plain model, which sows the maze again.
 - That a retry also restores the time, the news, the lessons and where the families are heading, and that the same openings then lead to the same maze.
+- That the same number and openings give the same maze, at any frame rate and however late each press. Seven numbers' walls are pinned in `rules/wild.tests`, since **a change to the planter, to the rehearsal's player or to Stet's random numbers would change the fields that people have noted down.** The page's walls are compared with those from the same rules outside a browser, but only in Chromium.
 - That no balloon covers a letter, and that with eight families no route in the saved picture touches the corn.
-- That the controls and the field fit on a phone, either way up, with Go back clear of the other buttons.
+- That the controls and the field fit on a phone, either way up, with Go back clear of the other buttons. So do the number's box, its message and the longest name, though the first screen scrolls to reach the box. No test brings up a phone's keyboard.
 - That the canvas comes back after the browser's graphics are reset. That's `test/graphics_reset.py`.
 - The routes on the finished maze, step by step, for families that got out and for those that didn't.
 - The saved picture. It's decoded, and its walls, its routes and the colors of its key are compared with the round that was played. It can't be saved until the field is at rest.
-- That the picture's key gives each family's own fate, that its tally counts a retry and fits (`test/picture_key.py`), and that only the main mouse button hurries (`test/hurry_button.py`).
+- That the picture's key gives each family's own fate, that its tally gives a Wild Field's number, counts a retry and fits (`test/picture_key.py`), and that only the main mouse button hurries (`test/hurry_button.py`).
 - That no note is started with Sound off, and which notes an opening, a reunion, a trapping and a press with no gold wall play with it on. That looking back and retrying sound no old news (`test/sound.py`).
 
 Nothing tests how the sounds sound, or the words that are painted on the field.
@@ -134,7 +137,7 @@ Nothing tests how the sounds sound, or the words that are painted on the field.
 
 | In site/src | What it holds |
 |-|-|
-| rules/ | The maze, its passages, the game and the planter, with the claims. Start at `game.stet` |
+| rules/ | The maze, its passages, the game and the planter, with the claims. Start at `game.stet`. A Wild Field's number is in `wild.stet` |
 | play/ | A round as it unfolds in time, and the words for it, with no browser. The claims about a press, a retry and the stars are in `round.stet` |
 | draw/ | The painting of the canvas and the saved picture |
 | ui/ | The page's state, its controls and its panel. The claims about a pause and looking back are in `session.stet`, and those about the records in `records.stet` |
