@@ -32,6 +32,4 @@ pub fn parse_number(typed: Str) -> WildNumber? {
 }
 
 // Every number can be typed just as a round shows it.
-pub proof fn reads_back(number: WildNumber) {
-  claim parse_number("{number}") == number
-}
+pub proof fn reads_back(number: WildNumber) { claim parse_number("{number}") == number }
