@@ -56,38 +56,56 @@ The first field coaches you, the second still warns you, and the third only colo
 
 These hold for every maze, and every order of presses, steps and frames. A retry is a new round, so "never" means within one round.
 
-- **A family is declared trapped exactly when no passage connects it to the unplanted edge.** That holds after every wall, and not just after every row, and it covers the word "Trapped" that the roster is given.
+A *slot* is a place where a wall could stand, and the *plan* is what the tractor means to sow in the rest of its row. A *gap* is a slot that the planter leaves empty, and an *opening* is a wall that you skipped.
+
+#### The maze and the families
+
+- **A family is declared trapped exactly when no passage connects it to the unplanted edge.** That holds after every wall, and for the word "Trapped" in the roster.
 - A cell is planted exactly when the tractor has passed every side that it shares with another. The tractor passes the slots of each row in turn, and starts the next row at the end where it finished.
-- **Each opening removes one wall and costs one token.** A press skips the gold wall and no other. If no wall is gold, it changes neither the plan nor the tokens.
-- A wall is gold exactly when you have a token, the tractor is driving along a row, and that wall is the next to be sown, with at most one gap before it. So a press is refused while the tractor turns, even if the row begins with a wall.
-- What a press reports is true. You're told to wait for a gold wall only if you have a token, and that you have none only if that's so. A refused press may report nothing, and the wording is only tested.
-- **What a press reports never hides the news of a trapping.** While that news is on show, a press neither replaces it nor changes its age, and the press's words aren't shown later. At any other time they become the latest news at once. How long each piece of news stays on show, and that the line gives it, are only tested.
-- **Families never walk through corn.** Every step of every route goes to a neighboring cell, through a place that the tractor has passed and left open. No step is ever rubbed out.
-- **Planted rows never change.** The tractor only adds to the maze, and what it adds is the next item of its plan.
-- Unless you press, nothing that's in the plan is altered, and no token is spent. A new row goes after what's already there. The demonstration on the first screen makes its own presses.
-- **Pausing and resuming change neither the maze, the plan nor the tokens,** and nor does a tap on a paused field.
-- **Nothing is sown while the tractor stands after a resume.** In a frame that ends within that time, the tractor, the maze, the plan and the tokens all stay as they were. That every resume sets that time to one second is only tested.
-- **A retry starts with exactly the maze, plan, tokens, trappings and routes that its round had at the start of that row.** The round keeps those as each row's plan appears, and they never change afterward. The still has the same, with no gold wall.
-- A retry has the same field and seed. It can go back to its own row and the earlier ones, and to nothing that was given up. Its count of retries is one higher, or none if it's from row 3.
-- **Looking back and canceling change nothing in the round.** Nor does a move to another row, or a press, a tap or a frame that comes meanwhile.
-- **Adding a result to the records makes none of them worse,** and raises only that field's, to the stars that were earned. Only a round with no retry is added to the records that give rosettes. That those are saved, and that a rosette shows for just three stars there, are only tested.
-- Tokens are earned exactly when a passage first connects two families, and you never have fewer than none.
 - Sowing a gap or an opening never traps anyone, and a trapped family stays trapped.
+- **Families never walk through corn.** Every step goes to a neighboring cell, through a slot that the tractor has passed and left open. No step is ever rubbed out.
+- **Planted rows never change.** The tractor only adds to the maze, and what it adds is the next item of its plan.
 - A group is exactly the families that passages connect. The groups, and the cells that each can reach, are never out of date.
-- You get one star if only some families have a way out, two if they all do, and three if they're also one group.
+
+#### Presses and tokens
+
+- **Each opening removes one wall and costs one token.** A press skips the gold wall and no other. If no wall is gold, it changes neither the plan nor the tokens.
+- A wall is gold exactly when you have a token and the tractor is passing that wall, or a gap just before it. So no wall is gold while the tractor turns, or while it passes one that you've skipped.
+- Unless you press, no token is spent, and nothing that's already in the plan is altered. The demonstration on the first screen makes its own presses. That your own round never runs as a demonstration is only tested.
+- Tokens are earned exactly when a passage first connects two families, and you never have fewer than none.
+- What a press reports is true. You're told to wait for a gold wall only if you have a token, and that you have none only if that's so. A refused press may report nothing.
+- **What a press reports never hides the news of a trapping.** While that news is on show, a press leaves it alone, and the press's words aren't shown later. At any other time they become the latest news at once. How long news stays on show is only tested.
 - The coach never waits for a press that would be refused.
-- Whether you choose the Wild Field or type its number, its seed is one that has passed a rehearsal, in which a scripted player plays it through.
-- **A Wild Field's number leads back to its seed.** One from the list has the seed that typing its number gives, and one that's typed has the number that was typed. Start over and a retry keep the seed, and the number is read from that. That the heading, the tally and the picture give this number is only tested.
-- With the spaces at its ends left off, a text is accepted exactly when it's all digits and spells at most 999999, and it's read as that number. So every number can be typed as it's shown. That the box starts that field, or gives its message, is only tested.
+
+#### Pausing, looking back and retrying
+
+- **Pausing and resuming change neither the maze, the plan nor the tokens,** and nor does a tap on a paused field.
+- **Nothing is sown while the tractor stands after a resume.** That every resume makes it stand, and for one second, is only tested.
+- **Looking back and canceling change nothing in the round.** Nor does moving to another row, or a press, a tap or the time that passes meanwhile.
+- **A retry starts with exactly the maze, plan, tokens, trappings and routes that its round had at the start of that row.** The still of a row has the same, with no gold wall.
+- A retry can go back to its own row and the earlier ones, and to nothing that was given up. Its count of retries is one higher, or none if it's from row 3.
+
+#### Stars and records
+
+- You get one star if only some families have a way out, two if they all do, and three if they're also one group.
+- **Adding a result to the records makes none of them worse.** It raises only that field's record, and only to the result's stars. That the result is your round's own, and that it's saved, are only tested.
+- A round with a retry never counts toward a rosette. That a rosette takes three stars is only tested.
+
+#### Wild Fields
+
+A field's *seed* is the number from which the planter makes its random choices.
+
+- **Typing the number of a Wild Field gives the seed that it had before,** and the round has the number that was typed. Start over and a retry keep the field, its seed and its number. That the same seed and openings then give the same maze is only tested.
+- Every Wild Field, chosen or typed, has a seed that has passed a rehearsal by a scripted player. That passing means you can win it is only tested, on 25 wild fields and the six set ones.
+- A typed number is accepted exactly when, apart from spaces at its ends, it's all digits and at most 999999. It's read as that number, so every number can be typed as it's shown.
 
 ### Where the proofs stop
 
-- Most are about a `Round`, which is what the page presses and advances. Passing a key, a tap or a frame on to it is only tested.
-- They rest on a few short definitions in `rules/maze.stet`. Claims there say what each means, and they're also tried on examples and against a separate flood fill.
-- They'd still hold if the tractor or the families never moved, or if a family were drawn away from its route. Only tests rule those out.
-- That a field which passes its rehearsal can be won in real time is only tested, on the six set fields and 25 wild ones. Nothing proves that the search for such a seed ends. Of 8,000 numbers that were tried once, 23% needed a second seed and none needed more than seven.
-- The proofs about pausing, looking back and which row is retried, and which seed the page uses, rest on Stet's experimental model of a page.
-- A claim says nothing about a call that panics or never ends. That a round always ends, with every free family out, is only tested.
+- **What goes into the rules, and what's shown of them, is only tested.** That's passing on a key, a tap, a frame or the text in the box. It's also all that the canvas, the panel and the saved picture show, including the news and a Wild Field's number.
+- The proofs would still hold if the tractor or the families never moved. They also say nothing about code that panics or never ends. That a round always ends, with every free family out, is only tested.
+- Nothing proves that the search for a Wild Field's seed ends. Of 8,000 numbers that were tried once, 23% needed a second seed and none needed more than seven.
+- The proofs rest on a few short definitions in `rules/maze.stet`. Claims there say what each means, and they're also tried on examples and against a separate flood fill.
+- The proofs about pausing, looking back, which row is retried and which seed is used also rest on Stet's experimental model of a page.
 
 ### Checked as it runs
 
