@@ -20,3 +20,22 @@ README.md names three more gaps that can hurt a player. Each still happens, and 
 - A double tap on a paused field spends a token if a wall is gold.
 - A press that's one frame late buys the next wall, if that one is gold by then.
 - Hurrying on a page that stalls skips past walls. At 4 frames a second, 17 of 70 walls in Wild Field 4821 were never drawn gold.
+
+## 2027-01-08, a second look, at ac340b8
+
+**I found no bug.** This looked where the review above didn't. It was on the released site in Chromium, except where it says otherwise. Touch and keyboard layouts were emulated, and no other browser or real phone was tried.
+
+- **The search for a seed.** Outside a browser, it ended with no panic for 50,000 numbers, 0 to 24999 and 950000 to 974999. 22% needed a second seed, and none needed more than seven.
+- **The coach and the warnings.** In 300 rounds of the first two fields with random presses, also outside a browser, all 239 lessons were true. A family was "In danger" exactly when the rest of the plan would have trapped it.
+- **Seeing the gold wall.** In nine rounds with no presses, balloons, the tractor and "Trapped!" never hid a gold wall for its whole pass.
+- **Long sessions.** I ran half an hour of the demonstration and two hours at a lesson, with faster frames, and 60 retries with a new size and pixel ratio for each. Memory stayed under 4 MB, and the tally counted all 60.
+- **Leaving and returning.** A hidden, frozen tab came back paused, and so did a page that the browser's Back restored. That page then kept a rosette that another tab had won meanwhile.
+- **Saving.** Saving twice gave two files, and leaving just after Save raised no error. Last Harvest's picture looked right.
+- **Browser settings and keys.** I tried dark mode, forced colors, large type, turning a phone in mid-round, and 12 window sizes with a mouse. All fit but 320x256, which is 400% zoom on a laptop and leaves the field 16 pixels wide. Caps Lock, Space with F held, and the keys after Earlier or Later is disabled all work.
+
+### For the owner to decide
+
+1. **Pinching to zoom in on a paused field resumes the round, and can spend a token.** On a 360x640 phone, play Pumpkin Patch, pause at the first gold wall, and spread two fingers on the field. The page zooms, but the first finger resumes and the second presses, so 2 tokens become 1. A pinch during play spends one too, and one while looking back is safe. The owner kept the double tap, but a player who pinches only means to look closer.
+2. **Pause and Go back ignore a tap while another finger holds Hold to hurry.** At 360x640, hold it with one thumb and tap Pause with the other. The tractor hurries on, though a tap on the field does count.
+3. **P, R and F do nothing on a Russian or Greek keyboard layout.** In Pumpkin Patch, press the keys in their places, which give з, к and а. The round neither pauses, goes back nor hurries. The buttons are still there.
+4. **An unlucky number freezes a slow phone for seconds.** With the processor slowed six times, type 959260, which needs seven seeds. The page stands still for about 7 seconds with no sign of work, where 4821 takes about 1. At full speed it takes 0.9. Wild Field in the list can draw such a number too, and about one in 400 needs five seeds or more.
