@@ -3,6 +3,9 @@ import ../looking { open_field, purse }
 
 with test_tabs
 
+const phones = [(360, 640), (800, 370)]
+
+// The other finger is number 1.
 const thumb = 2
 
 fn open_at(time: Duration, width: Int, height: Int) -> BrowserTab {
@@ -26,7 +29,7 @@ fn is_hurrying(tab: BrowserTab) -> Bool { tab.attribute("Hold to hurry", "aria-p
 
 test "Pause works while a thumb holds Hold to hurry" {
   set_time_limit(120s)
-  (width, height) = each((360, 640), (800, 370))
+  (width, height) = each(phones)
   tab = open_at(1s, width, height)
   put_finger_on(tab, "Hold to hurry", finger: thumb)
   tap_with_finger(tab, "Pause")
@@ -42,7 +45,7 @@ test "Pause works while a thumb holds Hold to hurry" {
 
 test "Go back works while a thumb holds Hold to hurry" {
   set_time_limit(120s)
-  (width, height) = each((360, 640), (800, 370))
+  (width, height) = each(phones)
   still: List<Text> = ["Row 3 of 9", "2 tokens", "Nobody was trapped in this row."]
   tab = open_at(1s, width, height)
   put_finger_on(tab, "Hold to hurry", finger: thumb)
@@ -53,4 +56,90 @@ test "Go back works while a thumb holds Hold to hurry" {
   expect tab.texts(css(".progress, .purse, .remark")) == still
   tab.tap("Cancel")
   expect tab.is_visible("Resume")
+}
+
+// Only the pause has Resume, and only looking back has Cancel. Play has neither.
+fn ways_out(tab: BrowserTab) -> List<Text> {
+  tab.texts(css("button")).filter(words => words is "Resume" | "Cancel")
+}
+
+test "a tap on Pause or Go back acts once, however it overlaps with a thumb that's playing" {
+  set_time_limit(120s)
+  (width, height) = each(phones)
+  rest = each(css(".hurry"), css(".skip"), css("canvas"))
+  tab = open_at(1s, width, height)
+  for (button, next) in [("Pause", "Resume"), ("Go back", "Cancel")] {
+    for lands_first in [1, thumb] {
+      for lifts_first in [1, thumb] {
+        for finger in [lands_first, 3 - lands_first] {
+          put_finger_on(tab, if finger == thumb { rest[..] } else { button }, finger: finger)
+        }
+
+        for finger in [lifts_first, 3 - lifts_first] { tab.finger_up(finger: finger) }
+        expect (lands_first, lifts_first, ways_out(tab)) == (lands_first, lifts_first, [next])
+        for key in ["escape", "p"] { tab.press(key) }
+        expect not is_hurrying(tab)
+      }
+    }
+  }
+}
+
+test "every control acts once for a tap, while the thumb that was hurrying stays down" {
+  set_time_limit(120s)
+  (width, height) = each(phones)
+  tab = open_at(0s, width, height)
+  put_finger_on(tab, "Hold to hurry", finger: thumb)
+  wait(7s)
+  tap_with_finger(tab, "Pause")
+  tap_with_finger(tab, css("label", text: "Sound"))
+  tap_with_finger(tab, "Slow tractor")
+  expect not tab.is_checked("Sound") and tab.is_checked("Slow tractor")
+  for (button, row) in [("Go back", 3), ("Later", 4), ("Later", 5), ("Earlier", 4), ("Cancel", 5)] {
+    tap_with_finger(tab, button)
+    expect (button, tab.texts(css(".progress"))) == (button, ["Row {row} of 9"])
+  }
+
+  for button in ["Resume", "Skip the wall"] {
+    tap_with_finger(tab, button)
+    wait(600ms)
+  }
+
+  expect purse(tab) == "1 token"
+  tap_with_finger(tab, "Go back")
+  tap_with_finger(tab, "Retry from row 3")
+  expect ways_out(tab) == ["Cancel"]
+  wait(1s)
+  tap_with_finger(tab, "Retry from row 3")
+  expect ways_out(tab).is_empty() and tab.is_visible("Row 3 of 9") and purse(tab) == "2 tokens"
+}
+
+test "a finger that slides off a button doesn't press it, with a thumb down or not" {
+  tab = open_at(1s, 360, 640)
+  if each(true, false) { put_finger_on(tab, "Hold to hurry", finger: thumb) }
+  for button in ["Pause", "Go back"] {
+    put_finger_on(tab, button)
+    tab.finger_move(button, 16.0, 80.0)
+    tab.finger_up()
+    expect ways_out(tab).is_empty()
+  }
+}
+
+test "the thumb that was hurrying does nothing when it lifts, whatever is under it by then" {
+  set_time_limit(240s)
+  (width, height) = each(phones)
+  (key, button) = each(("p", "Pause"), ("r", "Go back"))
+  is_by_key = each(true, false)
+  tab = open_at(1s, width, height)
+  pedal = tab.bounding_box("Hold to hurry")
+  for across in [0.1, 0.5, 0.9] {
+    for down in [0.1, 0.5, 0.9] {
+      tab.finger_down("Hold to hurry", across * pedal.width, down * pedal.height, finger: thumb)
+      if is_by_key { tab.press(key) } else { tap_with_finger(tab, button) }
+      wait(1s)
+      before = (tab.screen(), tab.texts(css(":focus")))
+      tab.finger_up(finger: thumb)
+      expect ways_out(tab).size == 1 and (tab.screen(), tab.texts(css(":focus"))) == before
+      for way_back in ["escape", "p"] { tab.press(way_back) }
+    }
+  }
 }
