@@ -4,6 +4,7 @@ import ./ui/dashboard { Dashboard }
 import ./ui/keys
 import ./ui/luck { Luck, RandomLuck }
 import ./ui/menu { Menu }
+import ./ui/pointers
 import ./ui/results { Results }
 import ./ui/session
 import ./ui/stage { Stage }
@@ -15,6 +16,7 @@ view Page() {
     class="light phase-{session.phase.name}"
     on.keydown={keys.key_down(event)}
     on.keyup={keys.key_up(event)}
+    on.mount={pointers.watch()}
   >
     <section class="panel">
       match session.phase {

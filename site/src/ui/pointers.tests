@@ -89,7 +89,9 @@ test "every control acts once for a tap, while the thumb that was hurrying stays
   (width, height) = each(phones)
   tab = open_at(0s, width, height)
   put_finger_on(tab, "Hold to hurry", finger: thumb)
-  wait(7s)
+
+  // That's far enough for the tractor to have turned onto row 5, where a wall is gold.
+  wait(7.2s)
   tap_with_finger(tab, "Pause")
   tap_with_finger(tab, css("label", text: "Sound"))
   tap_with_finger(tab, "Slow tractor")
