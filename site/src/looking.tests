@@ -178,6 +178,11 @@ pub fn press_at(tab: BrowserTab, times: [Duration], from: Duration = 0s) {
 
 pub fn purse(tab: BrowserTab) -> Text { tab.texts(css(".purse")).join("") }
 
+// At 7 seconds in Pumpkin Patch, this is the wall that's about to seal the Abaras in.
+pub fn is_last_chance_gold(tab: BrowserTab) -> Bool {
+  hex(Easel(tab, :patch).color(Point { x: 2.0, y: 2.5 })) == "#ffc933"
+}
+
 // This and the next two functions wait out the second in which a round can't be given up.
 pub fn open_pause_menu(tab: BrowserTab) {
   tab.click("Pause")

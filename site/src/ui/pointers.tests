@@ -1,5 +1,5 @@
 import test_tabs { BrowserTab, css, wait }
-import ../looking { open_field, purse }
+import ../looking { is_last_chance_gold, open_field, purse }
 
 with test_tabs
 
@@ -144,4 +144,56 @@ test "the thumb that was hurrying does nothing when it lifts, whatever is under 
       for way_back in ["escape", "p"] { tab.press(way_back) }
     }
   }
+}
+
+const field = css("canvas")
+
+fn pause_at_last_chance(width: Int, height: Int) -> BrowserTab {
+  tab = open_at(7s, width, height)
+  tab.press("p")
+  tab
+}
+
+fn expect_untouched(tab: BrowserTab) {
+  wait(200ms)
+  expect tab.is_visible("Resume") and purse(tab) == "2 tokens" and is_last_chance_gold(tab)
+}
+
+fn pinch(tab: BrowserTab, from: F64, to: F64) {
+  for (finger, side) in [(1, -1.0), (2, 1.0)] {
+    tab.finger_down(field, 180.0 + side * from, 150.0, finger: finger)
+  }
+
+  for (finger, side) in [(1, -1.0), (2, 1.0)] {
+    tab.finger_move(field, 180.0 + side * to, 150.0, finger: finger)
+  }
+
+  for finger in [1, 2] { tab.finger_up(finger: finger) }
+}
+
+test "a pinch or a drag leaves a round paused, and then one tap resumes and another presses" {
+  set_time_limit(120s)
+  tab = pause_at_last_chance(360, 640)
+  pinch(tab, 30.0, 120.0)
+  expect_untouched(tab)
+  tab.finger_down(field, 250.0, 150.0)
+  tab.finger_move(field, 100.0, 180.0)
+  tab.finger_up()
+  expect_untouched(tab)
+  pinch(tab, 120.0, 30.0)
+  expect_untouched(tab)
+
+  tab.tap(field)
+  expect tab.is_visible("Pause") and purse(tab) == "2 tokens"
+  wait(500ms)
+  tab.tap(field)
+  expect purse(tab) == "1 token"
+}
+
+test "during play, a finger on the field presses as it lands" {
+  tab = open_at(7s, 360, 640)
+  put_finger_on(tab, field)
+  expect purse(tab) == "1 token"
+  tab.finger_up()
+  expect purse(tab) == "1 token"
 }

@@ -1,6 +1,5 @@
 import test_tabs { BrowserTab, becomes_true, css, wait }
-import ../looking { Easel, hex, open_field, open_pause_menu, purse, start_first_field }
-import ../play/point { Point }
+import ../looking { Easel, is_last_chance_gold, open_field, open_pause_menu, purse, start_first_field }
 
 with test_tabs
 
@@ -52,10 +51,6 @@ fn open_at_last_chance() -> BrowserTab {
   tab = open_field(:patch)
   wait(7s)
   tab
-}
-
-fn is_last_chance_gold(tab: BrowserTab) -> Bool {
-  hex(Easel(tab, :patch).color(Point { x: 2.0, y: 2.5 })) == "#ffc933"
 }
 
 fn trapped(tab: BrowserTab) -> List<Text> { tab.texts(css(".roster .tone-bad strong")) }
