@@ -67,6 +67,24 @@ class Player:
         self.browser.becomes_true(self.tab, "!document.querySelector('[aria-disabled=true]')")
         self.click(f"Retry from row {row}")
 
+    def use_phone(self, width, height):
+        size = {"width": width, "height": height, "deviceScaleFactor": 1, "mobile": True}
+        self.browser.call("Emulation.setDeviceMetricsOverride", self.tab, **size)
+        self.browser.call("Emulation.setTouchEmulationEnabled", self.tab, enabled=True)
+
+    def slide(self, *ways):
+        """Puts a finger at the start of each way, slides them all to their ends, and lifts them."""
+        for step in range(11):
+            points = [
+                {"id": id, "x": x + (to_x - x) * step / 10, "y": y + (to_y - y) * step / 10}
+                for id, ((x, y), (to_x, to_y)) in enumerate(ways)
+            ]
+            self.send_touch("touchMove" if step else "touchStart", points)
+        self.send_touch("touchEnd", [])
+
+    def send_touch(self, kind, points):
+        self.browser.call("Input.dispatchTouchEvent", self.tab, type=kind, touchPoints=points)
+
     def send_mouse(self, kind, button):
         event = {"type": kind, "button": button, "clickCount": 1, **self.point}
         self.browser.call("Input.dispatchMouseEvent", self.tab, **event)

@@ -1,3 +1,4 @@
+import random
 import test_tabs { BrowserTab, css, wait }
 import ../looking { is_last_chance_gold, open_field, purse }
 
@@ -196,4 +197,81 @@ test "during play, a finger on the field presses as it lands" {
   expect purse(tab) == "1 token"
   tab.finger_up()
   expect purse(tab) == "1 token"
+}
+
+// With a thumb still on Hold to hurry, the browser neither zooms nor takes the fingers over.
+fn pause_for_gestures(is_thumb_down: Bool) -> BrowserTab {
+  tab = open_at(7s, 360, 640)
+  if is_thumb_down { put_finger_on(tab, "Hold to hurry", finger: 9) }
+  tab.press("p")
+  tab
+}
+
+test "whatever fingers do on a paused field, other than a tap by one, it stays as it is" {
+  set_time_limit(240s)
+  tab = pause_for_gestures(each(true, false))
+  var rng = random.new(each(0..2))
+  for _ in 0..8 {
+    var fingers = List.filled_by(1 + rng.below(3), i => i + 1)
+    for finger in fingers {
+      tab.finger_down(field, 90.0 * F64(finger), 150.0, finger: finger)
+    }
+
+    for finger in fingers {
+      if fingers.size > 1 and rng.below(2) == 0 { continue }
+      (x, distance) = (90.0 * F64(finger), [-100.0, -20.0, 20.0, 100.0][rng.below(4)])
+      tab.finger_move(field, x, 150.0 + distance, finger: finger)
+      if rng.below(2) == 0 { tab.finger_move(field, x, 150.0, finger: finger) }
+    }
+
+    rng.shuffle(edit fingers)
+    for finger in fingers { tab.finger_up(finger: finger) }
+    expect_untouched(tab)
+  }
+}
+
+test "nor does a mouse's drag, an interrupted touch, or a pinch that's half on the panel resume" {
+  set_time_limit(120s)
+  tab = pause_at_last_chance(360, 640)
+  tab.point_at(field, 100.0, 150.0)
+  tab.pointer_down()
+  tab.point_at(field, 200.0, 150.0)
+  tab.pointer_up()
+  expect_untouched(tab)
+
+  put_finger_on(tab, field)
+  tab.cancel_touch()
+  expect_untouched(tab)
+
+  for (other, distance) in [(css(".purse"), 5.0), (css(".purse"), 80.0), (css(".primary"), 5.0)] {
+    put_finger_on(tab, field)
+    tab.finger_down(other, 20.0, 20.0, finger: 2)
+    tab.finger_move(other, 20.0, 20.0 + distance, finger: 2)
+    for finger in [2, 1] { tab.finger_up(finger: finger) }
+    expect_untouched(tab)
+  }
+}
+
+test "a finger that was on the field before the pause doesn't resume as it lifts" {
+  tab = open_at(1s, 360, 640)
+  for (before, after) in [("escape", "p"), ("r", "escape")] {
+    tab.press(before)
+    put_finger_on(tab, field)
+    tab.press(after)
+    tab.finger_up()
+    expect tab.is_visible("Resume")
+  }
+}
+
+test "a tap by one finger resumes, even if it wobbles or lingers, and spends nothing" {
+  set_time_limit(120s)
+  tab = pause_for_gestures(each(true, false))
+  for (wobble, time) in [(0.0, 0s), (6.0, 0s), (0.0, 800ms)] {
+    tab.finger_down(field, 180.0, 150.0)
+    tab.finger_move(field, 180.0 + wobble, 150.0)
+    wait(time)
+    tab.finger_up()
+    expect tab.is_visible("Pause") and purse(tab) == "2 tokens"
+    tab.press("p")
+  }
 }

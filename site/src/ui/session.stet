@@ -113,6 +113,9 @@ pub fn tap_field() {
   // The tap that resumes isn't a press as well.
   claim if old @phase is :paused | :looking_back { identical(@round, old @round) }
 
+  // A finger that lands may be starting a pinch, so that alone never ends a pause.
+  claim @phase == old @phase
+
   if @phase == :paused { resume() } else { press() }
 }
 
