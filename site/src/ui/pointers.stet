@@ -59,14 +59,19 @@ fn move(event: browser.PointerEvent) {
   }
 }
 
-fn lift(event: browser.PointerEvent) {
-  contact = @contacts.swap_remove(event.pointer_id) else return
-  @drops_click = contact.has_company or contact.phase != session.phase
-  if contact.has_company and contact.is_tap(session.phase) { send_click(contact) }
+// Whether a pointer that's lifting has made a tap. One that's left over from another screen wasn't
+// aimed at anything on this one.
+pub fn is_tap(id: Int) -> Bool {
+  @contacts.get(id) is some(contact) and not contact.is_gesture and contact.phase == session.phase
 }
 
-// A finger that's left over from another screen wasn't aimed at anything on this one.
-fn Contact.is_tap(self, phase: Phase) -> Bool { not @is_gesture and @phase == phase }
+// This runs after the handlers of the element that's under the pointer.
+fn lift(event: browser.PointerEvent) {
+  was_tap = is_tap(event.pointer_id)
+  contact = @contacts.swap_remove(event.pointer_id) else return
+  @drops_click = contact.has_company or contact.phase != session.phase
+  if contact.has_company and was_tap { send_click(contact) }
+}
 
 action send_click(contact: Contact) {
   overlap if running

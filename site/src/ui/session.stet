@@ -103,20 +103,13 @@ pub fn leave() {
 pub fn press() {
   claim if old @phase != :playing { identical(@round, old @round) }
 
+  // A finger that lands on the field may be starting a pinch, so that alone never ends a pause.
+  claim @phase == old @phase
+
   if @phase != :playing { return }
   heard = @round.news.size
   @round.press()
   announce_news(heard)
-}
-
-pub fn tap_field() {
-  // The tap that resumes isn't a press as well.
-  claim if old @phase is :paused | :looking_back { identical(@round, old @round) }
-
-  // A finger that lands may be starting a pinch, so that alone never ends a pause.
-  claim @phase == old @phase
-
-  if @phase == :paused { resume() } else { press() }
 }
 
 pub fn hurry(holder: Holder) {

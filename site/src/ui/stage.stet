@@ -2,6 +2,7 @@
 import browser
 import ../draw/layout { Layout }
 import ../draw/scene { Scene }
+import ./pointers
 import ./session
 
 // A stalled page loses time, so that at its usual speed the tractor can't leap past a wall unseen.
@@ -10,11 +11,13 @@ const longest_frame_seconds = 0.25
 // When a browser's graphics are reset, it wipes every canvas, including those that a scene keeps.
 var was_wiped = false
 
+// Timing matters for a press, so it's made as a pointer lands. A resume waits to see that it's a tap.
 pub view Stage() {
   <canvas
     role="img"
     aria-label="The corn maze"
-    on.pointerdown={if event.button == 0 { session.tap_field() }}
+    on.pointerdown={if event.button == 0 { session.press() }}
+    on.pointerup={if pointers.is_tap(event.id) { session.resume() }}
     on.mount={await animate(element)}
   ></canvas>
 }
