@@ -275,3 +275,61 @@ test "a tap by one finger resumes, even if it wobbles or lingers, and spends not
     tab.press("p")
   }
 }
+
+// Clicks or taps a point of the window, whatever is there.
+fn hit(tab: BrowserTab, x: F64, y: F64, is_finger: Bool) {
+  if is_finger {
+    tab.finger_down(css("main"), x, y)
+    tab.finger_up()
+  } else {
+    tab.point_at(css("main"), x, y)
+    tab.pointer_down()
+    tab.pointer_up()
+  }
+}
+
+const screens = [(1280, 800, false), (800, 370, true), (800, 280, true), (360, 640, true)]
+
+test "a double click on Resume resumes, and spends nothing" {
+  set_time_limit(120s)
+  (width, height, is_finger) = each(screens)
+  tab = open_at(7s, width, height)
+  for share in [1.0, 0.5, 0.0] {
+    tab.press("p")
+    box = tab.bounding_box("Resume")
+    for _ in 0..2 {
+      hit(tab, box.x + box.width / 2.0, box.y + 4.0 + share * (box.height - 8.0), is_finger)
+      wait(150ms)
+    }
+
+    expect (share, tab.is_visible("Pause"), purse(tab)) == (share, true, "2 tokens")
+  }
+}
+
+test "after one click on Resume, any other press works" {
+  set_time_limit(120s)
+  (width, height, is_finger) = each(screens)
+  tab = pause_at_last_chance(width, height)
+  box = tab.bounding_box("Resume")
+  (x, y) = (box.x + 60.0, box.y + box.height - 4.0)
+  hit(tab, x, y, is_finger)
+  skip = tab.bounding_box("Skip the wall")
+  match each(0..4) {
+    0 => {
+      // This is the same point, on a screen where Skip the wall has come under it.
+      wait(700ms)
+      hit(tab, x, max(y, skip.y + 4.0), is_finger)
+    }
+    1 => {
+      wait(100ms)
+      tab.press("space")
+    }
+    2 => {
+      wait(100ms)
+      hit(tab, x + 60.0, skip.y + skip.height / 2.0, is_finger)
+    }
+    else => tab.tap(field)
+  }
+
+  expect purse(tab) == "1 token"
+}
