@@ -276,16 +276,20 @@ test "a tap by one finger resumes, even if it wobbles or lingers, and spends not
   }
 }
 
-// Clicks or taps a point of the window, whatever is there.
+// The point is the window's, whatever is there.
+fn put_down(tab: BrowserTab, x: F64, y: F64, is_finger: Bool) {
+  if is_finger { return tab.finger_down(css("main"), x, y) }
+  tab.point_at(css("main"), x, y)
+  tab.pointer_down()
+}
+
+fn lift_up(tab: BrowserTab, is_finger: Bool) {
+  if is_finger { tab.finger_up() } else { tab.pointer_up() }
+}
+
 fn hit(tab: BrowserTab, x: F64, y: F64, is_finger: Bool) {
-  if is_finger {
-    tab.finger_down(css("main"), x, y)
-    tab.finger_up()
-  } else {
-    tab.point_at(css("main"), x, y)
-    tab.pointer_down()
-    tab.pointer_up()
-  }
+  put_down(tab, x, y, is_finger)
+  lift_up(tab, is_finger)
 }
 
 const screens = [(1280, 800, false), (800, 370, true), (800, 280, true), (360, 640, true)]
@@ -332,4 +336,39 @@ test "after one click on Resume, any other press works" {
   }
 
   expect purse(tab) == "1 token"
+}
+
+test "a second click on Resume works no control, at any point of it and on any screen" {
+  set_time_limit(240s)
+  is_finger = each(true, false)
+  tab = open_at(7s, 360, 640)
+  var rng = random.new(3)
+  for _ in 0..20 {
+    (width, height) = (320 + rng.below(1000), 280 + rng.below(600))
+    tab.resize(width, height)
+    tab.press("p")
+    box = tab.bounding_box("Resume")
+    x = box.x + 10.0 + rng.float() * (box.width - 20.0)
+    y = box.y + 2.0 + rng.float() * (box.height - 4.0)
+    hit(tab, x, y, is_finger)
+    wait([0s, 150ms, 490ms][rng.below(3)])
+
+    // A hand is never quite still, and the second click may end after the half second.
+    put_down(tab, x + if is_finger { 18.0 } else { 3.0 }, y, is_finger)
+    expect (width, height, is_hurrying(tab)) == (width, height, false)
+    wait(100ms)
+    lift_up(tab, is_finger)
+    expect (width, height, tab.is_visible("Pause"), purse(tab)) == (width, height, true, "2 tokens")
+  }
+
+  expect is_last_chance_gold(tab)
+}
+
+test "a double tap on Resume spends nothing while a thumb is down too" {
+  tab = open_at(7s, 800, 370)
+  put_finger_on(tab, "Hold to hurry", finger: thumb)
+  tap_with_finger(tab, "Pause")
+  box = tab.bounding_box("Resume")
+  for _ in 0..2 { hit(tab, box.x + 60.0, box.y + box.height - 4.0, true) }
+  expect tab.is_visible("Pause") and purse(tab) == "2 tokens"
 }
