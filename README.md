@@ -16,6 +16,7 @@ It's written in Stet, whose pages are experimental. It has been tried only in Ch
 - **Hold F** to hurry, and press **P** to pause. There's a switch for a slower tractor.
 - **You can use both thumbs.** While one holds Hold to hurry, a tap on Pause, Go back or any other control acts once, as it does alone. A finger that's still down from play does nothing when it lifts.
 - **To resume,** tap the field, press P or Space, or click Resume. That never costs a token. The tractor then stands for one second by the clock, at any speed, and a press in that second works as usual. So a double tap on a paused field is a resume and then a press, which can spend a token.
+- **A double click or a double tap on Resume only resumes.** For half a second, a second one at the same point does nothing, whatever has come under it.
 - **Pause before zooming.** In a pause, a pinch or a drag on the field zooms or moves the page, and leaves the round as it is. Only a tap by one finger, or a click, resumes, and it does so as it lifts. During play a finger presses the moment that it lands, since the page can't know that a pinch will follow, so a pinch then can spend a token.
 - **Press R, or Go back,** to see which wall trapped someone, and to retry from any row.
 - A field gives a star for getting someone out, two for everyone, and three if they all end up in one group. Your browser remembers your best, as soon as the last wall is sown.

@@ -16,6 +16,7 @@ view Page() {
     class="light phase-{session.phase.name}"
     on.keydown={keys.key_down(event)}
     on.keyup={keys.key_up(event)}
+    on.pointerdown={pointers.land(event)}
     on.mount={pointers.watch()}
   >
     <section class="panel">

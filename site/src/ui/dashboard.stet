@@ -4,6 +4,7 @@ import widgets/shortcuts { KeyCaps }
 import ../play/narration
 import ./going_back { CancelButton, GoBackButton, RowChooser }
 import ./leaving { LeaveButton }
+import ./pointers
 import ./roster { Roster }
 import ./session
 import ./settings { Switches }
@@ -56,7 +57,7 @@ view Pedals() {
     class="skip big"
     class.ready={session.round.gold_wall() is not none}
     aria-label="Skip the wall"
-    on.pointerdown={if event.button == 0 { session.press() }}
+    on.pointerdown={if pointers.is_meant(event) { session.press() }}
     on.click={if event.click_count == 0 { session.press() }}
   >
     "Skip the wall" <KeyCaps keys="space"/>
@@ -66,7 +67,7 @@ view Pedals() {
     aria-label="Hold to hurry"
     aria-pressed={session.is_hurrying}
     on.keydown.enter={session.hurry(:key(event.code))}
-    on.pointerdown={if event.button == 0 { session.hurry(:pointer(event.id)) }}
+    on.pointerdown={if pointers.is_meant(event) { session.hurry(:pointer(event.id)) }}
     on.pointerup={session.let_go(:pointer(event.id))}
     on.pointerleave={session.let_go(:pointer(event.id))}
     on.pointercancel={session.let_go(:pointer(event.id))}
@@ -76,7 +77,16 @@ view Pedals() {
 }
 
 view PauseMenu() {
-  <button class="primary big" autofocus on.click={session.resume()}>"Resume"</button>
+  <button
+    class="primary big"
+    autofocus
+    on.click={
+      pointers.ignore_repeat_of(event)
+      session.resume()
+    }
+  >
+    "Resume"
+  </button>
   <LeaveButton on.leave={session.start_over()}>"Start over"</LeaveButton>
   <LeaveButton on.leave={session.leave()}>"All fields"</LeaveButton>
   <Switches/>

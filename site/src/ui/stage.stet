@@ -16,7 +16,7 @@ pub view Stage() {
   <canvas
     role="img"
     aria-label="The corn maze"
-    on.pointerdown={if event.button == 0 { session.press() }}
+    on.pointerdown={if pointers.is_meant(event) { session.press() }}
     on.pointerup={if pointers.is_tap(event.id) { session.resume() }}
     on.mount={await animate(element)}
   ></canvas>
