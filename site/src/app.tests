@@ -111,6 +111,50 @@ test "the number's box, its message and the longest name fit on those screens" {
   expect_to_fit(tab, height)
 }
 
+// With no scroll, which the focus could otherwise have made.
+fn expect_all_in_view(tab: BrowserTab, width: Int, height: Int) {
+  parts = css("h1, .progress, .purse, .purse *, .remark, .roster li, button, canvas")
+  for part in tab.bounding_boxes(parts) {
+    is_in_view =
+      0.0 <= part.x <= F64(width) - part.width and 0.0 <= part.y <= F64(height) - part.height
+    expect (part, is_in_view) == (part, true)
+  }
+
+  expect not tab.overflows_horizontally(css("html, .panel, h1, .purse, .remark, button"))
+}
+
+test "looking back at Last Harvest is wholly in view on a short screen" {
+  set_time_limit(120s)
+  tab = open_field(:harvest)
+  tab.resize(800, 280)
+  wait(20s)
+  tab.tap("Go back")
+  expect tab.texts(css("h1, .progress, .purse, .remark, button")) == [
+    "Last Harvest",
+    "Row 3 of 14",
+    "Cancel",
+    "2 tokens",
+    "The Castillos and Dumonts were trapped in this row.",
+    "Earlier",
+    "Later",
+    "Retry from row 3",
+  ]
+  expect tab.texts(css(".roster li")).size == 8
+  expect_all_in_view(tab, 800, 280)
+}
+
+test "the longest name is wholly in view on a short screen" {
+  set_time_limit(120s)
+  tab = open_menu()
+  tab.resize(800, 280)
+  tab.type("Wild Field number", "999999")
+  for button in ["Play this number", "Pause", "Go back", "Cancel", "Resume"] {
+    tab.tap(button)
+    expect tab.texts(css("h1")) == ["Wild Field 999999"]
+    expect_all_in_view(tab, 800, 280)
+  }
+}
+
 test "Go back is more than a thumb's width from every button that's pressed in haste" {
   (width, height) = each((360, 640), (800, 370), (1280, 800))
   tab = open_field(:patch)
