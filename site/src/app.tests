@@ -1,9 +1,10 @@
-import test_tabs { BrowserTab, css, open_tab, wait }
+import test_tabs { BrowserTab, becomes_true, css, open_tab, wait }
 import ./looking {
   Easel, go_back_to, hurry_to_the_end, open_field, open_menu, open_pause_menu, play_number,
-  retry_from,
+  press_at, retry_from,
 }
 import ./play/round { Round }
+import ./rules/fields { Field }
 import ./rules/rehearsal
 import ./rules/sketches { sketch_of }
 import ./rules/wild { WildNumber }
@@ -155,8 +156,57 @@ test "the longest name is wholly in view on a short screen" {
   }
 }
 
+test "every field is wholly in view on a short screen, with buttons that are no smaller" {
+  set_time_limit(120s)
+  tab = open_field(each(Field.all))
+  for key in ["p", "r", "escape", "p"] {
+    tab.resize(800, 370)
+    tab.press(key)
+    usual = tab.bounding_boxes(css("button"))
+    tab.resize(800, 280)
+    expect_all_in_view(tab, 800, 280)
+    for i, button in tab.bounding_boxes(css("button")) {
+      expect button.width >= usual[i].width and button.height >= usual[i].height
+    }
+  }
+}
+
+test "the longest lines are wholly in view on every screen from 280 high" {
+  set_time_limit(400s)
+  everyone = "The Abaras, Brennans, Castillos, Dumonts, Endos, Farouks, Guptas and Holms"
+  tab = open_field(:harvest)
+  tab.resize(800, 280)
+
+  // These keep all eight families free until row 13.
+  press_at(tab, [
+    7.4s,
+    9.4s,
+    11.8s,
+    23.6s,
+    45.6s,
+    51.8s,
+    61.2s,
+    64.4s,
+    78.6s,
+    82s,
+    93.4s,
+    104.4s,
+    106.8s,
+  ])
+  expect becomes_true(20s, () => tab.is_visible("{everyone} are trapped."))
+  for height in [280, 300, 330, 369, 370] {
+    tab.resize(800, height)
+    for key in ["p", "r", "escape", "p"] {
+      tab.press(key)
+      ending = if key == "r" { "were trapped in this row." } else { "are trapped." }
+      expect tab.texts(css(".remark")) == ["{everyone} {ending}"]
+      expect_all_in_view(tab, 800, height)
+    }
+  }
+}
+
 test "Go back is more than a thumb's width from every button that's pressed in haste" {
-  (width, height) = each((360, 640), (800, 370), (1280, 800))
+  (width, height) = each((360, 640), (800, 370), (800, 280), (1280, 800))
   tab = open_field(:patch)
   tab.resize(width, height)
   back = tab.bounding_box("Go back")
