@@ -23,6 +23,7 @@ It's written in Stet, whose pages are experimental. It has been tried only in Ch
 - Three stars with no retry earn a **rosette**, which is remembered in the same way and never lost. Pausing, looking back and the slow tractor don't forfeit it. Three stars from before there were retries count as one.
 - **Save the maze** gives you a picture of the finished field, with everyone's route. The routes keep clear of the corn.
 - Each family's letter is on its balloon, and can be read even when families stand in one cell.
+- A phone on its side needs 800 by 280 pixels to show all of a round without scrolling, apart from the two switches. On a shorter or narrower screen, the panel may scroll.
 - A button that gives up a round does nothing for its first second, in case you were pressing for a wall.
 
 The first field coaches you, the second still warns you, and the third only colors the passages. After that you trace them yourself. The Wild Field is new each time that you choose it.

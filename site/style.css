@@ -251,3 +251,18 @@ button.big { min-height: 3.4rem; font-size: 1.15rem; font-weight: 700 }
   .goals { padding: 0.4rem }
   .goals .star svg { width: 1.6rem; height: 1.6rem }
 }
+
+/* Under a browser's bars, a phone on its side has less height still. The field then needs little
+   width, so the panel takes the rest, and its words need fewer lines. Buttons keep their height. */
+@media (max-height: 369px) and (orientation: landscape) {
+  main:not(.phase-choosing) {
+    grid-template-columns: clamp(19rem, 100vw - 100dvh, 32rem) minmax(0, 1fr);
+  }
+
+  main:not(.phase-choosing) .panel { gap: 0.25rem; padding-block: 0.4rem }
+  .purse { height: 1.9rem }
+  .remark { min-height: 2.9rem; padding-block: 0.2rem }
+
+  /* With their keys on them, the pedals keep a line each. */
+  @media (hover: hover) { .controls .skip { flex-basis: 100% } }
+}

@@ -1,4 +1,4 @@
-import test_tabs { BrowserTab, becomes_true, css, open_tab, wait }
+import test_tabs { BrowserTab, becomes_true, css, open_blank_tab, open_tab, wait }
 import ./looking {
   Easel, go_back_to, hurry_to_the_end, open_field, open_menu, open_pause_menu, play_number,
   press_at, retry_from,
@@ -112,6 +112,22 @@ test "the number's box, its message and the longest name fit on those screens" {
   expect_to_fit(tab, height)
 }
 
+// A touch screen has other styles, with no keys on the buttons.
+fn open_short_screen(has_touch: Bool) -> BrowserTab {
+  tab = open_blank_tab()
+  if has_touch { tab.add_touch_screen() }
+  tab.visit("/")
+  tab.set_frame_rate(5)
+  tab.resize(800, 280)
+  tab
+}
+
+fn open_short_field(field: Field, has_touch: Bool) -> BrowserTab {
+  tab = open_short_screen(has_touch)
+  tab.click(css(".fields button", showing: field.title))
+  tab
+}
+
 // With no scroll, which the focus could otherwise have made.
 fn expect_all_in_view(tab: BrowserTab, width: Int, height: Int) {
   parts = css("h1, .progress, .purse, .purse *, .remark, .roster li, button, canvas")
@@ -126,8 +142,7 @@ fn expect_all_in_view(tab: BrowserTab, width: Int, height: Int) {
 
 test "looking back at Last Harvest is wholly in view on a short screen" {
   set_time_limit(120s)
-  tab = open_field(:harvest)
-  tab.resize(800, 280)
+  tab = open_short_field(:harvest, each(true, false))
   wait(20s)
   tab.tap("Go back")
   expect tab.texts(css("h1, .progress, .purse, .remark, button")) == [
@@ -146,8 +161,7 @@ test "looking back at Last Harvest is wholly in view on a short screen" {
 
 test "the longest name is wholly in view on a short screen" {
   set_time_limit(120s)
-  tab = open_menu()
-  tab.resize(800, 280)
+  tab = open_short_screen(each(true, false))
   tab.type("Wild Field number", "999999")
   for button in ["Play this number", "Pause", "Go back", "Cancel", "Resume"] {
     tab.tap(button)
@@ -156,9 +170,9 @@ test "the longest name is wholly in view on a short screen" {
   }
 }
 
-test "every field is wholly in view on a short screen, with buttons that are no smaller" {
+test "every field is wholly in view on a short screen, with buttons as easy to hit" {
   set_time_limit(120s)
-  tab = open_field(each(Field.all))
+  tab = open_short_field(each(Field.all), each(true, false))
   for key in ["p", "r", "escape", "p"] {
     tab.resize(800, 370)
     tab.press(key)
@@ -166,7 +180,8 @@ test "every field is wholly in view on a short screen, with buttons that are no 
     tab.resize(800, 280)
     expect_all_in_view(tab, 800, 280)
     for i, button in tab.bounding_boxes(css("button")) {
-      expect button.width >= usual[i].width and button.height >= usual[i].height
+      // A button that's wider than a thumb is only as easy to hit as it's tall.
+      expect button.height >= usual[i].height and button.width >= min(usual[i].width, 100.0)
     }
   }
 }
@@ -174,8 +189,7 @@ test "every field is wholly in view on a short screen, with buttons that are no 
 test "the longest lines are wholly in view on every screen from 280 high" {
   set_time_limit(400s)
   everyone = "The Abaras, Brennans, Castillos, Dumonts, Endos, Farouks, Guptas and Holms"
-  tab = open_field(:harvest)
-  tab.resize(800, 280)
+  tab = open_short_field(:harvest, each(true, false))
 
   // These keep all eight families free until row 13.
   press_at(tab, [
