@@ -67,6 +67,15 @@ class Player:
         self.browser.becomes_true(self.tab, "!document.querySelector('[aria-disabled=true]')")
         self.click(f"Retry from row {row}")
 
+    def send_key(self, kind, key, place, modifiers=0):
+        """`place` is the letter that a US keyboard has there, and `key` is what the layout gives."""
+        event = {"type": kind, "key": key, "code": f"Key{place}", "modifiers": modifiers}
+        self.browser.call("Input.dispatchKeyEvent", self.tab, **event)
+
+    def press(self, key, place, modifiers=0):
+        for kind in "keyDown", "keyUp":
+            self.send_key(kind, key, place, modifiers)
+
     def use_phone(self, width, height):
         size = {"width": width, "height": height, "deviceScaleFactor": 1, "mobile": True}
         self.browser.call("Emulation.setDeviceMetricsOverride", self.tab, **size)
