@@ -14,6 +14,7 @@ It's written in Stet, whose pages are experimental. It has been tried only in Ch
 - **Press Space, or tap the field,** to skip the wall that's gold. That costs a token, and you start with two.
 - **Reunite two groups,** by connecting their passages, to earn two tokens. The best openings rescue and reunite at once. If you run out, the planter may make a reunion for you.
 - **Hold F** to hurry, and press **P** to pause. There's a switch for a slower tractor.
+- **P, R and F work in any alphabet.** A key that gives a letter of another alphabet than the Latin one counts as the key in its place on a US keyboard. One that gives a Latin letter counts as that letter. With Ctrl, Alt or Meta held, a key is left to the browser.
 - **You can use both thumbs.** While one holds Hold to hurry, a tap on Pause, Go back or any other control acts once, as it does alone. A finger that's still down from play does nothing when it lifts.
 - **To resume,** tap the field, press P or Space, or click Resume. That never costs a token. The tractor then stands for one second by the clock, at any speed, and a press in that second works as usual. So a double tap on a paused field is a resume and then a press, which can spend a token.
 - **A double click or a double tap on Resume only resumes.** For half a second, a second one at the same point does nothing, whatever has come under it.

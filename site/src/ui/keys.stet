@@ -1,4 +1,5 @@
 // The keyboard.
+import browser
 import widgets/shortcuts { Command }
 import ./session
 
@@ -42,7 +43,7 @@ pub fn key_down(event: KeyEvent) {
     :choosing => return
   }
 
-  order = @listener.press(event, commands) else return
+  order = @listener.press(in_latin(event), commands) else return
   if event.repeat { return }
   match order {
     :press => session.press()
@@ -54,6 +55,14 @@ pub fn key_down(event: KeyEvent) {
     :later => session.step(1)
     :cancel => session.stop_looking()
   }
+}
+
+// A letter of another alphabet counts as the key in its place on a US keyboard. Alphabetic includes
+// the vowel signs that Indian layouts have in those places.
+fn in_latin(event: KeyEvent) -> KeyEvent {
+  place = event.code.strip_prefix("Key") else return event
+  if not RegExp(`^(?!\p{Script=Latin})\p{Alphabetic}`, "u").test(event.key) { return event }
+  KeyEvent { ..event, key: place.lower_ascii() }
 }
 
 fn is_control_focused() -> Bool {

@@ -1,5 +1,7 @@
 import test_tabs { BrowserTab, becomes_true, css, wait }
-import ../looking { Easel, is_last_chance_gold, open_field, open_pause_menu, purse, start_first_field }
+import ../looking {
+  Easel, is_last_chance_gold, open_field, open_pause_menu, purse, start_first_field,
+}
 
 with test_tabs
 

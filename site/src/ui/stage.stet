@@ -11,7 +11,8 @@ const longest_frame_seconds = 0.25
 // When a browser's graphics are reset, it wipes every canvas, including those that a scene keeps.
 var was_wiped = false
 
-// Timing matters for a press, so it's made as a pointer lands. A resume waits to see that it's a tap.
+// Timing matters for a press, so it's made as a pointer lands. A resume waits to see that it's a
+// tap.
 pub view Stage() {
   <canvas
     role="img"
