@@ -84,7 +84,7 @@ A *slot* is a place where a wall could stand, and the *plan* is what the tractor
 
 #### Pausing, looking back and retrying
 
-- **Pausing and resuming change neither the maze, the plan nor the tokens,** and nor does a tap on a paused field.
+- **Pausing and resuming change neither the maze, the plan nor the tokens.** A press in a pause, such as a finger that lands on the field, changes nothing in the round and leaves it paused. Telling a tap, which resumes, from a pinch, a drag or a second click is only tested.
 - **Nothing is sown while the tractor stands after a resume.** That every resume makes it stand, and for one second, is only tested.
 - **Looking back and canceling change nothing in the round.** Nor does moving to another row, or a press, a tap or the time that passes meanwhile.
 - **A retry starts with exactly the maze, plan, tokens, trappings and routes that its round had at the start of that row.** The still of a row has the same, with no gold wall.
@@ -127,6 +127,9 @@ A step that a family has planned must be allowed, a free or reunited family's wa
 - That the same number and openings give the same maze, at any frame rate and however late each press. Seven numbers' walls are pinned in `rules/wild.tests`, since **a change to the planter, to the rehearsal's player or to Stet's random numbers would change the fields that people have noted down.** The page's walls are compared with those from the same rules outside a browser, but only in Chromium.
 - That no balloon covers a letter, and that with eight families no route in the saved picture touches the corn.
 - That the controls and the field fit on a phone, either way up, with Go back clear of the other buttons. So do the number's box, its message and the longest name, though the first screen scrolls to reach the box. No test brings up a phone's keyboard.
+- That a round is wholly in view at 800 by 280, on every field and with the longest lines, and that its buttons keep their height.
+- That a tap acts once while a thumb is down, and that the thumb does nothing as it lifts. That gestures of up to three fingers leave a paused round alone, and that the page really zooms (`test/zoom.py`). That a second click on Resume works no control, at random points and screen sizes. Touch is emulated, and no real phone has been tried.
+- That P, R and F go by their places in other alphabets, and by their letters in the Latin one (`test/keyboard_layouts.py`).
 - That the canvas comes back after the browser's graphics are reset. That's `test/graphics_reset.py`.
 - The routes on the finished maze, step by step, for families that got out and for those that didn't.
 - The saved picture. It's decoded, and its walls, its routes and the colors of its key are compared with the round that was played. It can't be saved until the field is at rest.
@@ -146,6 +149,8 @@ Nothing tests how the sounds sound, or the words that are painted on the field.
 - A player who hurries on a stalling page may miss a wall.
 - The news of a trapping stays on the line for five seconds of the round, or two while a family is being warned of. A later trapping, reunion or lesson may replace it. A press gets no words on the line only while a trapping is there. It still sounds and is acted out on the field, so "No tokens" may float above the tractor.
 - A wall stays gold in a pause. Space resumes, unless another button or a switch has the focus.
+- A pointer that moves more than 15 pixels is dragging, even if it comes back, and that goes for a mouse too. Two fingers that both land outside play are taken for a pinch, wherever they are, so neither is a tap. A thumb that's still down from play doesn't count as one of the two.
+- A second click on Resume is at the same point if it's within 8 pixels of the first, or 24 for a finger or a pen.
 - Only the tractor stands after a resume, so the families walk on and the news ages. Pausing again gives a fresh second. A new round, or one that's started over, gets none.
 - A still leaves out the short animations, such as "Trapped!", and shows the plan over the tractor, so that every wall can be seen. A marked wall is red, with a cross.
 - A retry keeps the news from before its row, so what was on the line then stays for the rest of its time, silently.
@@ -163,6 +168,6 @@ Nothing tests how the sounds sound, or the words that are painted on the field.
 | rules/ | The maze, its passages, the game and the planter, with the claims. Start at `game.stet`. A Wild Field's number is in `wild.stet` |
 | play/ | A round as it unfolds in time, and the words for it, with no browser. The claims about a press, a retry and the stars are in `round.stet` |
 | draw/ | The painting of the canvas and the saved picture |
-| ui/ | The page's state, its controls and its panel. The claims about a pause and looking back are in `session.stet`, and those about the records in `records.stet` |
+| ui/ | The page's state, its controls and its panel. The claims about a pause and looking back are in `session.stet`, and those about the records in `records.stet`. What counts as a tap is in `pointers.stet` |
 
 Of Stet's own parts, it uses the look, icons, shortcuts and toasts. It leaves out dialog, since the pause menu, looking back and the results have to leave the maze in view. It leaves out tooltips, since every button but Pause has its words on it. The game's news goes in one fixed line and not in toasts, which would cover the field.

@@ -11,8 +11,7 @@ const longest_frame_seconds = 0.25
 // When a browser's graphics are reset, it wipes every canvas, including those that a scene keeps.
 var was_wiped = false
 
-// Timing matters for a press, so it's made as a pointer lands. A resume waits to see that it's a
-// tap.
+// Timing matters, so a pointer presses as it lands. It resumes only once it turns out to be a tap.
 pub view Stage() {
   <canvas
     role="img"
