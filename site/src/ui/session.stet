@@ -104,7 +104,7 @@ pub fn press() {
   claim if old @phase != :playing { identical(@round, old @round) }
 
   // A finger that lands on the field may be starting a pinch, so that alone never ends a pause.
-  claim @phase == old @phase
+  claim if old @phase != :playing { @phase == old @phase }
 
   if @phase != :playing { return }
   heard = @round.news.size
