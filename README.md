@@ -170,4 +170,6 @@ Nothing tests how the sounds sound, or the words that are painted on the field.
 | draw/ | The painting of the canvas and the saved picture |
 | ui/ | The page's state, its controls and its panel. The claims about a pause and looking back are in `session.stet`, and those about the records in `records.stet`. What counts as a tap is in `pointers.stet` |
 
+The page uses the browser's Navigation port only in `pointers.stet`, to send the click that a browser leaves out when another finger is down.
+
 Of Stet's own parts, it uses the look, icons, shortcuts and toasts. It leaves out dialog, since the pause menu, looking back and the results have to leave the maze in view. It leaves out tooltips, since every button but Pause has its words on it. The game's news goes in one fixed line and not in toasts, which would cover the field.
