@@ -36,6 +36,7 @@ The first field coaches you, the second still warns you, and the third only colo
 - Start over, Try again, Play again and a retry keep the number. Wild Field in the list, and the buttons that offer it, start a new one.
 - **To play one again,** type its number in the box below the list, and press Enter or Play this number. Spaces at either end and leading zeros are ignored.
 - Anything else starts nothing, and stays in the box. "Type a number from 0 to 999999." is shown until the text is next changed.
+- The page stands still while it searches for a Wild Field's seed, which can take seconds on a slow phone.
 - A field that's typed in is a Wild Field like any other. Its stars and rosette go into the Wild Field's one record.
 
 ### Looking back
@@ -108,7 +109,7 @@ A field's *seed* is the number from which the planter makes its random choices.
 
 - **What goes into the rules, and what's shown of them, is only tested.** That's passing on a key, a tap, a frame or the text in the box. It's also all that the canvas, the panel and the saved picture show, including the news and a Wild Field's number.
 - The proofs would still hold if the tractor or the families never moved. They also say nothing about code that panics or never ends. That a round always ends, with every free family out, is only tested.
-- Nothing proves that the search for a Wild Field's seed ends. Of 8,000 numbers that were tried once, 23% needed a second seed and none needed more than seven.
+- Nothing proves that the search for a Wild Field's seed ends. Of 50,000 numbers that were tried once, 22% needed a second seed and none needed more than seven.
 - The proofs rest on a few short definitions in `rules/maze.stet`. Claims there say what each means, and they're also tried on examples and against a separate flood fill.
 - The proofs about pausing, looking back, which row is retried and which seed is used also rest on Stet's experimental model of a page.
 
