@@ -1,7 +1,8 @@
 import test_tabs { BrowserTab, becomes_true, css, open_blank_tab, open_tab, wait }
-import ./looking {
-  Easel, go_back_to, hurry_to_the_end, open_field, open_menu, open_pause_menu, play_number,
-  press_at, retry_from,
+import ./helpers/easel { Easel }
+import ./helpers/player {
+  go_back_to, hurry_to_the_end, open_field, open_menu, open_pause_menu, play_number, press_at,
+  retry_from,
 }
 import ./play/round { Round }
 import ./rules/fields { Field }

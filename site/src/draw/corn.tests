@@ -1,5 +1,6 @@
 import test_tabs
-import ../looking { Easel, hurry_to_the_end, open_field }
+import ../helpers/easel { Easel }
+import ../helpers/player { hurry_to_the_end, open_field }
 
 test "the hedge has a break at each gate, and nowhere else" with test_tabs {
   tab = open_field(:patch)

@@ -1,5 +1,6 @@
 import test_tabs { TestColor, wait }
-import ../looking { Easel, open_field }
+import ../helpers/easel { Easel }
+import ../helpers/player { open_field }
 
 test "a reunion lights up the passage that made it, for a moment" with test_tabs {
   tab = open_field(:patch)

@@ -1,5 +1,6 @@
 import test_tabs { TestColor, wait }
-import ../looking { Easel, hex, open_field }
+import ../helpers/easel { Easel, hex }
+import ../helpers/player { open_field }
 
 with test_tabs
 

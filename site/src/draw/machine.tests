@@ -1,7 +1,9 @@
 // In Pumpkin Patch, the tractor starts on row 2 after 5 seconds, and passes a slot every 0.56.
 // That row is ".|-|..-|-.-|.".
 import test_tabs { BrowserTab, TestColor, css, wait }
-import ../looking { Easel, hex, open_field, purse }
+import ../helpers/easel { Easel, hex }
+import ../helpers/panel { purse }
+import ../helpers/player { open_field }
 
 with test_tabs
 

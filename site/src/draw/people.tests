@@ -1,5 +1,6 @@
 import test_tabs { TestColor, becomes_true, role, wait }
-import ../looking { Easel, hex, hurry_to_the_end, open_on_phone, press_at }
+import ../helpers/easel { Easel, hex }
+import ../helpers/player { hurry_to_the_end, open_on_phone, press_at }
 
 with test_tabs
 

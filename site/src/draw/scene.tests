@@ -1,5 +1,6 @@
 import test_tabs { TestColor, wait }
-import ../looking { Easel, open_field }
+import ../helpers/easel { Easel }
+import ../helpers/player { open_field }
 import ../play/point { Point }
 
 with test_tabs

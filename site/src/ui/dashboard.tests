@@ -2,7 +2,9 @@
 // At 7 seconds it's at slot 3, which is the wall between the Abaras and the Brennans.
 import random
 import test_tabs { BrowserTab, TestColor, css, wait }
-import ../looking { Easel, open_field, open_pause_menu, purse }
+import ../helpers/easel { Easel }
+import ../helpers/panel { purse }
+import ../helpers/player { open_field, open_pause_menu }
 import ../play/point { Point }
 
 with test_tabs

@@ -1,7 +1,8 @@
 import test_tabs { BrowserTab, becomes_true, css, open_tab, wait }
-import ../looking {
-  Easel, go_back_to, hurry_to_the_end, open_field, open_on_phone, press_at, purse, retry_from,
-  wild_walls,
+import ../helpers/easel { Easel }
+import ../helpers/panel { purse }
+import ../helpers/player {
+  go_back_to, hurry_to_the_end, open_field, open_on_phone, press_at, retry_from, wild_walls,
 }
 
 with test_tabs

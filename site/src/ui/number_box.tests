@@ -1,6 +1,7 @@
 import test_tabs { BrowserTab, becomes_true, css, wait }
-import ../looking {
-  open_field, open_menu, open_pause_menu, play_number, purse, retry_from, wild_walls,
+import ../helpers/panel { purse }
+import ../helpers/player {
+  open_field, open_menu, open_pause_menu, play_number, retry_from, wild_walls,
 }
 import ../rules/rehearsal
 import ../rules/sketches { sketch_of }

@@ -1,6 +1,8 @@
 import random
 import test_tabs { BrowserTab, css, wait }
-import ../looking { is_last_chance_gold, open_field, purse }
+import ../helpers/known_rounds { is_last_chance_gold }
+import ../helpers/panel { purse }
+import ../helpers/player { open_field }
 
 with test_tabs
 

@@ -1,7 +1,7 @@
-import test_tabs { BrowserTab, becomes_true, css, open_blank_tab, open_tab, role, wait }
-import ../looking {
-  Easel, hurry_to_the_end, open_on_phone, open_menu, open_pause_menu, play_number, press_at,
-  retry_from,
+import test_tabs { BrowserTab, becomes_true, css, open_blank_tab, role, wait }
+import ../helpers/easel { Easel }
+import ../helpers/player {
+  hurry_to_the_end, open_menu, open_on_phone, open_pause_menu, play_number, press_at, retry_from,
 }
 import ../play/round { Round }
 

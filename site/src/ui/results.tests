@@ -1,5 +1,6 @@
 import test_tabs { BrowserTab, becomes_true, css, open_blank_tab, wait }
-import ../looking { hurry_to_the_end, open_field, play_first_field, start_first_field }
+import ../helpers/known_rounds { play_first_field, start_first_field }
+import ../helpers/player { hurry_to_the_end, open_field }
 import ../play/round { Round }
 
 with test_tabs

@@ -1,5 +1,6 @@
 import test_tabs { BrowserTab, css, wait }
-import ../looking { open_field, purse }
+import ../helpers/panel { purse }
+import ../helpers/player { open_field }
 
 with test_tabs
 

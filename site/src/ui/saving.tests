@@ -1,6 +1,8 @@
 import test_tabs { becomes_true, css, wait }
-import ../looking { Easel, hex, hurry_to_the_end, open_field, play_first_field, replay_first_field }
-import ../pictures { Picture }
+import ../helpers/easel { Easel, hex }
+import ../helpers/known_rounds { play_first_field, replay_first_field }
+import ../helpers/pictures { Picture }
+import ../helpers/player { hurry_to_the_end, open_field }
 import ../play/households { household }
 import ../play/point { middle_of }
 import ../play/round { Round }

@@ -1,7 +1,8 @@
 import test_tabs { BrowserTab, becomes_true, css, wait }
-import ../looking {
-  Easel, is_last_chance_gold, open_field, open_pause_menu, purse, start_first_field,
-}
+import ../helpers/easel { Easel }
+import ../helpers/known_rounds { is_last_chance_gold, start_first_field }
+import ../helpers/panel { purse }
+import ../helpers/player { open_field, open_pause_menu }
 
 with test_tabs
 

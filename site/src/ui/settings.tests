@@ -1,5 +1,5 @@
 import test_tabs { open_tab, wait }
-import ../looking { open_field }
+import ../helpers/player { open_field }
 
 with test_tabs
 

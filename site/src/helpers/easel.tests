@@ -1,12 +1,12 @@
-// Helpers with which page tests read back the canvas, or a picture that the page has saved.
-import test_tabs { BrowserTab, TestColor, becomes_true, css, open_tab, wait }
-import ./draw/layout { Layout }
+// Reads back the canvas, or a picture that the page has saved.
+import test_tabs { BrowserTab, TestColor, css }
+import ../draw/layout { Layout }
+import ../play/households { household }
+import ../play/point { Point, middle_of, middle_of_slot }
+import ../play/round { Round }
+import ../rules/fields { Field }
+import ../rules/maze { Slot }
 import ./pictures { Picture }
-import ./play/households { household }
-import ./play/point { Point, middle_of, middle_of_slot }
-import ./play/round { Round }
-import ./rules/fields { Field }
-import ./rules/maze { Slot }
 
 type Surface = canvas(BrowserTab) | poster(Picture)
 
@@ -139,113 +139,4 @@ fn passes_over(stops: [Point], point: Point) -> Bool {
   }
 
   false
-}
-
-// Starts a field, at a low frame rate so that a whole round is quick to play.
-pub fn open_field(field: Field) -> BrowserTab {
-  tab = open_menu()
-  tab.click(css(".fields button", showing: field.title))
-  tab
-}
-
-// A small canvas is quicker to paint, which suits a long round.
-pub fn open_on_phone(field: Field) -> BrowserTab {
-  tab = open_field(field)
-  tab.resize(360, 640)
-  tab
-}
-
-pub fn open_menu(browser: Str = "tab") -> BrowserTab {
-  tab = open_tab("/", browser: browser)
-  tab.set_frame_rate(5)
-  tab
-}
-
-pub fn play_number(tab: BrowserTab, typed: Str) {
-  tab.type("Wild Field number", typed)
-  tab.click("Play this number")
-}
-
-// The times are the round's own, and `from` is what that is now.
-pub fn press_at(tab: BrowserTab, times: [Duration], from: Duration = 0s) {
-  var now = from
-  for time in times {
-    wait(time - now)
-    tab.press("space")
-    now = time
-  }
-}
-
-pub fn purse(tab: BrowserTab) -> Text { tab.texts(css(".purse")).join("") }
-
-// At 7 seconds in Pumpkin Patch, this is the wall that's about to seal the Abaras in.
-pub fn is_last_chance_gold(tab: BrowserTab) -> Bool {
-  hex(Easel(tab, :patch).color(Point { x: 2.0, y: 2.5 })) == "#ffc933"
-}
-
-// This and the next two functions wait out the second in which a round can't be given up.
-pub fn open_pause_menu(tab: BrowserTab) {
-  tab.click("Pause")
-  wait(1s)
-}
-
-pub fn hurry_to_the_end(tab: BrowserTab) {
-  tab.key_down("f")
-  expect becomes_true(40s, () => tab.is_visible("All fields"))
-  tab.key_up("f")
-  wait(1s)
-}
-
-pub fn go_back_to(tab: BrowserTab, row: Int) {
-  tab.press("r")
-  for _ in 0..12 { tab.press("left") }
-  for _ in 3..row { tab.press("right") }
-  wait(1s)
-}
-
-pub fn retry_from(tab: BrowserTab, row: Int) {
-  go_back_to(tab, row)
-  tab.click("Retry from row {row}")
-}
-
-// Plays a Wild Field out, and reads the finished maze.
-pub fn wild_walls(tab: BrowserTab) -> List<Text> {
-  hurry_to_the_end(tab)
-  easel = Easel(tab, :wild)
-  List.filled_by(12, row => easel.row(row))
-}
-
-// Takes both of the coach's lessons. A perfect round also skips slot 1 of row 5, which leads the
-// other two families to the Castillos and their way out.
-fn pauses_before_presses(is_perfect: Bool) -> List<Duration> {
-  if is_perfect { [13s, 7s, 22.6s] } else { [13s, 7s] }
-}
-
-// Stops after the last press.
-pub fn start_first_field(is_perfect: Bool) -> BrowserTab {
-  tab = open_field(:furrow)
-  for pause in pauses_before_presses(is_perfect) {
-    wait(pause)
-    tab.press("space")
-  }
-
-  tab
-}
-
-pub fn play_first_field(is_perfect: Bool) -> BrowserTab {
-  tab = start_first_field(is_perfect)
-  hurry_to_the_end(tab)
-  tab
-}
-
-// The same round without the page. It goes frame by frame, so that the families wander alike.
-pub fn replay_first_field(is_perfect: Bool) -> Round {
-  var round = Round(:furrow, 11)
-  for pause in pauses_before_presses(is_perfect) {
-    for _ in 0..pause.ms() / 200 { round.advance(0.2) }
-    round.press()
-  }
-
-  while not round.is_over() { round.advance(0.2 * 3.5) }
-  round
 }

@@ -1,0 +1,71 @@
+// Works the page as a player would.
+import test_tabs { BrowserTab, becomes_true, css, open_tab, wait }
+import ../rules/fields { Field }
+import ./easel { Easel }
+
+// Starts a field, at a low frame rate so that a whole round is quick to play.
+pub fn open_field(field: Field) -> BrowserTab {
+  tab = open_menu()
+  tab.click(css(".fields button", showing: field.title))
+  tab
+}
+
+// A small canvas is quicker to paint, which suits a long round.
+pub fn open_on_phone(field: Field) -> BrowserTab {
+  tab = open_field(field)
+  tab.resize(360, 640)
+  tab
+}
+
+pub fn open_menu(browser: Str = "tab") -> BrowserTab {
+  tab = open_tab("/", browser: browser)
+  tab.set_frame_rate(5)
+  tab
+}
+
+pub fn play_number(tab: BrowserTab, typed: Str) {
+  tab.type("Wild Field number", typed)
+  tab.click("Play this number")
+}
+
+// The times are the round's own, and `from` is what that is now.
+pub fn press_at(tab: BrowserTab, times: [Duration], from: Duration = 0s) {
+  var now = from
+  for time in times {
+    wait(time - now)
+    tab.press("space")
+    now = time
+  }
+}
+
+// This and the next two functions wait out the second in which a round can't be given up.
+pub fn open_pause_menu(tab: BrowserTab) {
+  tab.click("Pause")
+  wait(1s)
+}
+
+pub fn hurry_to_the_end(tab: BrowserTab) {
+  tab.key_down("f")
+  expect becomes_true(40s, () => tab.is_visible("All fields"))
+  tab.key_up("f")
+  wait(1s)
+}
+
+pub fn go_back_to(tab: BrowserTab, row: Int) {
+  tab.press("r")
+  for _ in 0..12 { tab.press("left") }
+  for _ in 3..row { tab.press("right") }
+  wait(1s)
+}
+
+pub fn retry_from(tab: BrowserTab, row: Int) {
+  go_back_to(tab, row)
+  tab.click("Retry from row {row}")
+}
+
+// Plays a Wild Field out, and reads the finished maze.
+pub fn wild_walls(tab: BrowserTab) -> List<Text> {
+  hurry_to_the_end(tab)
+  easel = Easel(tab, :wild)
+  List.filled_by(12, row => easel.row(row))
+}
