@@ -1,8 +1,9 @@
-import test_tabs { BrowserTab, becomes_true, css, open_blank_tab, open_tab, wait }
+import test_tabs { BrowserTab, becomes_true, css, open_tab, wait }
 import ./helpers/easel { Easel }
+import ./helpers/known_rounds { harvest_presses }
 import ./helpers/player {
-  go_back_to, hurry_to_the_end, open_field, open_menu, open_pause_menu, play_number, press_at,
-  retry_from,
+  Screen, go_back_to, hurry_to_the_end, open_field, open_menu, open_pause_menu, play_number,
+  press_at, retry_from, short_phone,
 }
 import ./play/round { Round }
 import ./rules/fields { Field }
@@ -113,21 +114,7 @@ test "the number's box, its message and the longest name fit on those screens" {
   expect_to_fit(tab, height)
 }
 
-// A touch screen has other styles, with no keys on the buttons.
-fn open_short_screen(has_touch: Bool) -> BrowserTab {
-  tab = open_blank_tab()
-  if has_touch { tab.add_touch_screen() }
-  tab.visit("/")
-  tab.set_frame_rate(5)
-  tab.resize(800, 280)
-  tab
-}
-
-fn open_short_field(field: Field, has_touch: Bool) -> BrowserTab {
-  tab = open_short_screen(has_touch)
-  tab.click(css(".fields button", showing: field.title))
-  tab
-}
+const short_phones = [Screen { ..short_phone, has_touch: true }, short_phone]
 
 // With no scroll, which the focus could otherwise have made.
 fn expect_all_in_view(tab: BrowserTab, width: Int, height: Int) {
@@ -143,7 +130,7 @@ fn expect_all_in_view(tab: BrowserTab, width: Int, height: Int) {
 
 test "looking back at Last Harvest is wholly in view on a short screen" {
   set_time_limit(120s)
-  tab = open_short_field(:harvest, each(true, false))
+  tab = open_field(:harvest, screen: each(short_phones))
   wait(20s)
   tab.tap("Go back")
   expect tab.texts(css("h1, .progress, .purse, .remark, button")) == [
@@ -162,7 +149,7 @@ test "looking back at Last Harvest is wholly in view on a short screen" {
 
 test "the longest name is wholly in view on a short screen" {
   set_time_limit(120s)
-  tab = open_short_screen(each(true, false))
+  tab = open_menu(screen: each(short_phones))
   tab.type("Wild Field number", "999999")
   for button in ["Play this number", "Pause", "Go back", "Cancel", "Resume"] {
     tab.tap(button)
@@ -173,7 +160,7 @@ test "the longest name is wholly in view on a short screen" {
 
 test "every field is wholly in view on a short screen, with buttons as easy to hit" {
   set_time_limit(120s)
-  tab = open_short_field(each(Field.all), each(true, false))
+  tab = open_field(each(Field.all), screen: each(short_phones))
   for key in ["p", "r", "escape", "p"] {
     tab.resize(800, 370)
     tab.press(key)
@@ -190,24 +177,10 @@ test "every field is wholly in view on a short screen, with buttons as easy to h
 test "the longest lines are wholly in view on every screen from 280 high" {
   set_time_limit(400s)
   everyone = "The Abaras, Brennans, Castillos, Dumonts, Endos, Farouks, Guptas and Holms"
-  tab = open_short_field(:harvest, each(true, false))
+  tab = open_field(:harvest, screen: each(short_phones))
 
   // These keep all eight families free until row 13.
-  press_at(tab, [
-    7.4s,
-    9.4s,
-    11.8s,
-    23.6s,
-    45.6s,
-    51.8s,
-    61.2s,
-    64.4s,
-    78.6s,
-    82s,
-    93.4s,
-    104.4s,
-    106.8s,
-  ])
+  press_at(tab, harvest_presses[..13])
   expect becomes_true(20s, () => tab.is_visible("{everyone} are trapped."))
   for height in [280, 300, 330, 369, 370] {
     tab.resize(800, height)

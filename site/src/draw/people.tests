@@ -1,39 +1,21 @@
 import test_tabs { TestColor, becomes_true, role, wait }
 import ../helpers/easel { Easel, hex }
-import ../helpers/player { hurry_to_the_end, open_on_phone, press_at }
+import ../helpers/known_rounds { harvest_presses }
+import ../helpers/player { hurry_to_the_end, open_field, press_at, upright_phone }
 
 with test_tabs
-
-// These win Last Harvest.
-const presses: List<Duration> = [
-  7.6s,
-  9.6s,
-  12s,
-  23.8s,
-  45.8s,
-  52s,
-  61.4s,
-  64.6s,
-  78.8s,
-  82.2s,
-  93.6s,
-  104.6s,
-  107s,
-  122.8s,
-  126.6s,
-]
 
 test "when two families stand in one cell, each one's balloon shows its letter" {
   set_time_limit(240s)
   var replay = Round(:harvest, 4)
   for frame in 1..=530 {
     replay.advance(0.2)
-    if presses.has(200ms * frame) { replay.press() }
+    if harvest_presses.has(200ms * frame) { replay.press() }
   }
 
   expect replay.walkers[1].position == replay.walkers[2].position
-  tab = open_on_phone(:harvest)
-  press_at(tab, presses[..12])
+  tab = open_field(:harvest, screen: upright_phone)
+  press_at(tab, harvest_presses[..12])
   wait(1.2s)
   tab.resize(1800, 1600)
   wait(200ms)
@@ -59,8 +41,8 @@ fn is_leaf(color: TestColor) -> Bool { Int(color.g) > max(Int(color.r) + 10, Int
 
 test "with eight families, no route in the saved picture touches the corn" {
   set_time_limit(400s)
-  tab = open_on_phone(:harvest)
-  press_at(tab, presses)
+  tab = open_field(:harvest, screen: upright_phone)
+  press_at(tab, harvest_presses)
   hurry_to_the_end(tab)
   for label in ["3 of 3 stars", "Won without a retry"] { expect tab.is_visible(role(:img, label)) }
   last_button = tab.bounding_box("All fields")

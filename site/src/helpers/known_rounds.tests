@@ -2,10 +2,13 @@
 import test_tabs { BrowserTab, wait }
 import ../play/point { Point }
 import ../play/round { Round }
+import ../rules/fields { Field }
 import ./easel { Easel, hex }
 import ./player { hurry_to_the_end, open_field }
 
-// At 7 seconds in Pumpkin Patch, this is the wall that's about to seal the Abaras in.
+// At this time in Pumpkin Patch, the gold wall is a quarter of a second from sealing the Abaras in.
+pub const last_chance = 7s
+
 pub fn is_last_chance_gold(tab: BrowserTab) -> Bool {
   hex(Easel(tab, :patch).color(Point { x: 2.0, y: 2.5 })) == "#ffc933"
 }
@@ -43,4 +46,40 @@ pub fn replay_first_field(is_perfect: Bool) -> Round {
 
   while not round.is_over() { round.advance(0.2 * 3.5) }
   round
+}
+
+// These win Last Harvest.
+pub const harvest_presses: List<Duration> = [
+  7.6s,
+  9.6s,
+  12s,
+  23.8s,
+  45.8s,
+  52s,
+  61.4s,
+  64.6s,
+  78.8s,
+  82.2s,
+  93.6s,
+  104.6s,
+  107s,
+  122.8s,
+  126.6s,
+]
+
+// Plays the round that has just started to its results, pressing just after the demonstration
+// would.
+pub fn play_as_demonstrated(tab: BrowserTab, field: Field, seed: Int) {
+  var shown = Round(field, seed, is_demonstration: true), waited = 0.0
+  shown.advance(200.0)
+  for news in shown.news.filter(item => item.what is :opened(_)) {
+    while waited < news.at + 0.25 {
+      wait(200ms)
+      waited += 0.2
+    }
+
+    tab.press("space")
+  }
+
+  hurry_to_the_end(tab)
 }

@@ -1,25 +1,34 @@
 // Works the page as a player would.
-import test_tabs { BrowserTab, becomes_true, css, open_tab, wait }
+import test_tabs { BrowserTab, becomes_true, css, open_blank_tab, wait }
 import ../rules/fields { Field }
 import ./easel { Easel }
 
-// Starts a field, at a low frame rate so that a whole round is quick to play.
-pub fn open_field(field: Field) -> BrowserTab {
-  tab = open_menu()
-  tab.click(css(".fields button", showing: field.title))
-  tab
-}
+// Fingers work on any screen. With touch, the page also has a phone's styles, and shows no keys.
+pub data Screen { width: Int, height: Int, has_touch: Bool = false }
 
-// A small canvas is quicker to paint, which suits a long round.
-pub fn open_on_phone(field: Field) -> BrowserTab {
-  tab = open_field(field)
-  tab.resize(360, 640)
-  tab
-}
+pub const desktop = Screen { width: 1280, height: 800 }
+pub const small_laptop = Screen { width: 1366, height: 600 }
+pub const sideways_phone = Screen { width: 800, height: 370 }
+pub const short_phone = Screen { width: 800, height: 280 }
 
-pub fn open_menu(browser: Str = "tab") -> BrowserTab {
-  tab = open_tab("/", browser: browser)
+// Its canvas is the quickest to paint, which suits a long round.
+pub const upright_phone = Screen { width: 360, height: 640 }
+
+// The frame rate is low, so that a whole round is quick to play.
+pub fn open_menu(screen: Screen = desktop, browser: Str = "tab") -> BrowserTab {
+  tab = open_blank_tab(browser: browser)
+  if screen.has_touch { tab.add_touch_screen() }
+  tab.visit("/")
   tab.set_frame_rate(5)
+  tab.resize(screen.width, screen.height)
+  tab
+}
+
+// Starts a field, and lets it run to a time of the round.
+pub fn open_field(field: Field, screen: Screen = desktop, at: Duration = 0s) -> BrowserTab {
+  tab = open_menu(screen: screen)
+  tab.click(css(".fields button", showing: field.title))
+  wait(at)
   tab
 }
 

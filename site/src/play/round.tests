@@ -1,3 +1,4 @@
+import ../helpers/half_careful { press_half_carefully }
 import ../rules/rehearsal
 import ../rules/wild
 import ./point { Point, middle_of_slot }
@@ -152,8 +153,7 @@ test "however a player presses, a family is seen to cross only its gate, a passa
       expect to == from or maze.joins(from, to) or is_entering or is_out
     }
 
-    is_careful = rng.chance(0.5) and advice.should_press(round.game)
-    if is_careful or round.lesson is not none or rng.chance(0.003) { round.press() }
+    press_half_carefully(edit round, edit rng, slips: 0.003)
   }
 }
 
@@ -265,8 +265,7 @@ test "while the tractor stands, the families walk on and the news ages" {
 fn play_and_keep_starts(edit round: Round, edit rng: Rng) -> List<Round> {
   var starts: List<Round> = [round]
   while not round.game.maze.is_finished() {
-    is_careful = rng.chance(0.5) and advice.should_press(round.game)
-    if is_careful or round.lesson is not none or rng.chance(0.01) { round.press() }
+    press_half_carefully(edit round, edit rng)
     round.advance(0.2, is_driving: false)
     was_passing = round.tractor.leg == :passing
     round.drive(0.2)

@@ -1,5 +1,5 @@
 import random
-import ../rules/advice
+import ../helpers/half_careful { press_half_carefully }
 import ../rules/fields { Field }
 import ../rules/maze { Maze }
 import ../rules/passages { is_sealed_in }
@@ -26,8 +26,7 @@ test "however a player presses and retries, a still blames just the walls that s
   var round = Round(field, seed), rng = random.new(seed)
   for _ in 0..2 {
     while not round.game.maze.is_finished() {
-      is_careful = rng.chance(0.4) and advice.should_press(round.game)
-      if is_careful or round.lesson is not none or rng.chance(0.01) { round.press() }
+      press_half_carefully(edit round, edit rng, care: 0.4)
       round.advance(0.3)
       expect round.can_go_back_to(first_row_to_show(round))
     }

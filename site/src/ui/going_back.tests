@@ -2,7 +2,7 @@ import test_tabs { BrowserTab, becomes_true, css, open_tab, wait }
 import ../helpers/easel { Easel }
 import ../helpers/panel { purse }
 import ../helpers/player {
-  go_back_to, hurry_to_the_end, open_field, open_on_phone, press_at, retry_from, wild_walls,
+  go_back_to, hurry_to_the_end, open_field, press_at, retry_from, upright_phone, wild_walls,
 }
 
 with test_tabs
@@ -54,7 +54,7 @@ test "looking back shows the start of each row, and the wall that trapped someon
 
 test "the arrows stop at each end, even if that disables the button that has the focus" {
   set_time_limit(120s)
-  tab = open_on_phone(:patch)
+  tab = open_field(:patch, screen: upright_phone)
   press_at(tab, [7s])
   wait(6s)
   tab.press("p")
@@ -71,7 +71,7 @@ test "the arrows stop at each end, even if that disables the button that has the
 
 test "while a player looks back, the round's own controls do nothing" {
   set_time_limit(120s)
-  tab = open_on_phone(:patch)
+  tab = open_field(:patch, screen: upright_phone)
   wait(7s)
   tab.key_down("f")
   tab.tap("Go back")
@@ -98,7 +98,7 @@ test "going back lets go of the hurry, and isn't offered on the first screen" {
 
 test "from the results, a player can look back over every row, and then save the maze" {
   set_time_limit(240s)
-  tab = open_on_phone(:harvest)
+  tab = open_field(:harvest, screen: upright_phone)
   hurry_to_the_end(tab)
   tab.click("Go back")
   wait(200ms)
@@ -157,7 +157,7 @@ test "a retry goes on at once, and can't go back to what was given up" {
 
 test "the tally counts retries, until the field starts from its beginning" {
   set_time_limit(240s)
-  tab = open_on_phone(:harvest)
+  tab = open_field(:harvest, screen: upright_phone)
   tally = "Last Harvest: 0 of 8 families out, 0 openings, 0 reunions"
   hurry_to_the_end(tab)
   for (row, ending) in [(5, ", 1 retry"), (4, ", 2 retries"), (3, ""), (14, ", 1 retry")] {
@@ -174,7 +174,7 @@ test "the tally counts retries, until the field starts from its beginning" {
 test "after a retry the coach gives a later lesson again, and waits through a look back" {
   set_time_limit(120s)
   lesson = "The gold wall keeps two groups apart. Skip it, and their reunion earns 2 tokens."
-  tab = open_on_phone(:furrow)
+  tab = open_field(:furrow, screen: upright_phone)
   press_at(tab, [13s, 20s])
   expect becomes_true(20s, () => tab.is_visible("Row 5 of 7"))
   tab.press("r")

@@ -1,22 +1,15 @@
 import random
 import test_tabs { BrowserTab, css, wait }
-import ../helpers/known_rounds { is_last_chance_gold }
+import ../helpers/known_rounds { is_last_chance_gold, last_chance }
 import ../helpers/panel { purse }
-import ../helpers/player { open_field }
+import ../helpers/player { Screen, desktop, open_field, short_phone, sideways_phone, upright_phone }
 
 with test_tabs
 
-const phones = [(360, 640), (800, 370)]
+const phones = [upright_phone, sideways_phone]
 
 // The other finger is number 1.
 const thumb = 2
-
-fn open_at(time: Duration, width: Int, height: Int) -> BrowserTab {
-  tab = open_field(:patch)
-  tab.resize(width, height)
-  wait(time)
-  tab
-}
 
 fn put_finger_on(tab: BrowserTab, target: Str, finger: Int = 1) {
   box = tab.bounding_box(target)
@@ -32,8 +25,8 @@ fn is_hurrying(tab: BrowserTab) -> Bool { tab.attribute("Hold to hurry", "aria-p
 
 test "Pause works while a thumb holds Hold to hurry" {
   set_time_limit(120s)
-  (width, height) = each(phones)
-  tab = open_at(1s, width, height)
+  screen = each(phones)
+  tab = open_field(:patch, screen: screen, at: 1s)
   put_finger_on(tab, "Hold to hurry", finger: thumb)
   tap_with_finger(tab, "Pause")
   expect tab.is_visible("Resume")
@@ -48,9 +41,9 @@ test "Pause works while a thumb holds Hold to hurry" {
 
 test "Go back works while a thumb holds Hold to hurry" {
   set_time_limit(120s)
-  (width, height) = each(phones)
+  screen = each(phones)
   still: List<Text> = ["Row 3 of 9", "2 tokens", "Nobody was trapped in this row."]
-  tab = open_at(1s, width, height)
+  tab = open_field(:patch, screen: screen, at: 1s)
   put_finger_on(tab, "Hold to hurry", finger: thumb)
   tap_with_finger(tab, "Go back")
   expect tab.texts(css(".progress, .purse, .remark")) == still
@@ -68,9 +61,9 @@ fn ways_out(tab: BrowserTab) -> List<Text> {
 
 test "a tap on Pause or Go back acts once, however it overlaps with a thumb that's playing" {
   set_time_limit(120s)
-  (width, height) = each(phones)
+  screen = each(phones)
   rest = each(css(".hurry"), css(".skip"), css("canvas"))
-  tab = open_at(1s, width, height)
+  tab = open_field(:patch, screen: screen, at: 1s)
   for (button, next) in [("Pause", "Resume"), ("Go back", "Cancel")] {
     for lands_first in [1, thumb] {
       for lifts_first in [1, thumb] {
@@ -89,8 +82,8 @@ test "a tap on Pause or Go back acts once, however it overlaps with a thumb that
 
 test "every control acts once for a tap, while the thumb that was hurrying stays down" {
   set_time_limit(120s)
-  (width, height) = each(phones)
-  tab = open_at(0s, width, height)
+  screen = each(phones)
+  tab = open_field(:patch, screen: screen)
   put_finger_on(tab, "Hold to hurry", finger: thumb)
 
   // That's far enough for the tractor to have turned onto row 5, where a wall is gold.
@@ -119,7 +112,7 @@ test "every control acts once for a tap, while the thumb that was hurrying stays
 }
 
 test "a finger that slides off a button doesn't press it, with a thumb down or not" {
-  tab = open_at(1s, 360, 640)
+  tab = open_field(:patch, screen: upright_phone, at: 1s)
   if each(true, false) { put_finger_on(tab, "Hold to hurry", finger: thumb) }
   for button in ["Pause", "Go back"] {
     put_finger_on(tab, button)
@@ -131,10 +124,10 @@ test "a finger that slides off a button doesn't press it, with a thumb down or n
 
 test "the thumb that was hurrying does nothing when it lifts, whatever is under it by then" {
   set_time_limit(240s)
-  (width, height) = each(phones)
+  screen = each(phones)
   (key, button) = each(("p", "Pause"), ("r", "Go back"))
   is_by_key = each(true, false)
-  tab = open_at(1s, width, height)
+  tab = open_field(:patch, screen: screen, at: 1s)
   pedal = tab.bounding_box("Hold to hurry")
   for across in [0.1, 0.5, 0.9] {
     for down in [0.1, 0.5, 0.9] {
@@ -151,8 +144,10 @@ test "the thumb that was hurrying does nothing when it lifts, whatever is under 
 
 const field = css("canvas")
 
-fn pause_at_last_chance(width: Int, height: Int) -> BrowserTab {
-  tab = open_at(7s, width, height)
+// With a thumb still on Hold to hurry, the browser neither zooms nor takes the fingers over.
+fn pause_at_last_chance(screen: Screen, is_thumb_down: Bool = false) -> BrowserTab {
+  tab = open_field(:patch, screen: screen, at: last_chance)
+  if is_thumb_down { put_finger_on(tab, "Hold to hurry", finger: 9) }
   tab.press("p")
   tab
 }
@@ -176,7 +171,7 @@ fn pinch(tab: BrowserTab, from: F64, to: F64) {
 
 test "a pinch or a drag leaves a round paused, and then one tap resumes and another presses" {
   set_time_limit(120s)
-  tab = pause_at_last_chance(360, 640)
+  tab = pause_at_last_chance(upright_phone)
   pinch(tab, 30.0, 120.0)
   expect_untouched(tab)
   tab.finger_down(field, 250.0, 150.0)
@@ -194,24 +189,16 @@ test "a pinch or a drag leaves a round paused, and then one tap resumes and anot
 }
 
 test "during play, a finger on the field presses as it lands" {
-  tab = open_at(7s, 360, 640)
+  tab = open_field(:patch, screen: upright_phone, at: last_chance)
   put_finger_on(tab, field)
   expect purse(tab) == "1 token"
   tab.finger_up()
   expect purse(tab) == "1 token"
 }
 
-// With a thumb still on Hold to hurry, the browser neither zooms nor takes the fingers over.
-fn pause_for_gestures(is_thumb_down: Bool) -> BrowserTab {
-  tab = open_at(7s, 360, 640)
-  if is_thumb_down { put_finger_on(tab, "Hold to hurry", finger: 9) }
-  tab.press("p")
-  tab
-}
-
 test "whatever fingers do on a paused field, other than a tap by one, it stays as it is" {
   set_time_limit(240s)
-  tab = pause_for_gestures(each(true, false))
+  tab = pause_at_last_chance(upright_phone, is_thumb_down: each(true, false))
   var rng = random.new(each(0..2))
   for _ in 0..8 {
     var fingers = List.filled_by(1 + rng.below(3), i => i + 1)
@@ -234,7 +221,7 @@ test "whatever fingers do on a paused field, other than a tap by one, it stays a
 
 test "nor does a mouse's drag, an interrupted touch, or a pinch that's half on the panel resume" {
   set_time_limit(120s)
-  tab = pause_at_last_chance(360, 640)
+  tab = pause_at_last_chance(upright_phone)
   tab.point_at(field, 100.0, 150.0)
   tab.pointer_down()
   tab.point_at(field, 200.0, 150.0)
@@ -255,7 +242,7 @@ test "nor does a mouse's drag, an interrupted touch, or a pinch that's half on t
 }
 
 test "a finger that was on the field before the pause doesn't resume as it lifts" {
-  tab = open_at(1s, 360, 640)
+  tab = open_field(:patch, screen: upright_phone, at: 1s)
   for (before, after) in [("escape", "p"), ("r", "escape")] {
     tab.press(before)
     put_finger_on(tab, field)
@@ -267,7 +254,7 @@ test "a finger that was on the field before the pause doesn't resume as it lifts
 
 test "a tap by one finger resumes, even if it wobbles or lingers, and spends nothing" {
   set_time_limit(120s)
-  tab = pause_for_gestures(each(true, false))
+  tab = pause_at_last_chance(upright_phone, is_thumb_down: each(true, false))
   for (wobble, time) in [(0.0, 0s), (6.0, 0s), (0.0, 800ms)] {
     tab.finger_down(field, 180.0, 150.0)
     tab.finger_move(field, 180.0 + wobble, 150.0)
@@ -294,12 +281,17 @@ fn hit(tab: BrowserTab, x: F64, y: F64, is_finger: Bool) {
   lift_up(tab, is_finger)
 }
 
-const screens = [(1280, 800, false), (800, 370, true), (800, 280, true), (360, 640, true)]
+const screens = [
+  (desktop, false),
+  (sideways_phone, true),
+  (short_phone, true),
+  (upright_phone, true),
+]
 
 test "a double click on Resume resumes, and spends nothing" {
   set_time_limit(120s)
-  (width, height, is_finger) = each(screens)
-  tab = open_at(7s, width, height)
+  (screen, is_finger) = each(screens)
+  tab = open_field(:patch, screen: screen, at: last_chance)
   for share in [1.0, 0.5, 0.0] {
     tab.press("p")
     box = tab.bounding_box("Resume")
@@ -314,8 +306,8 @@ test "a double click on Resume resumes, and spends nothing" {
 
 test "after one click on Resume, any other press works" {
   set_time_limit(120s)
-  (width, height, is_finger) = each(screens)
-  tab = pause_at_last_chance(width, height)
+  (screen, is_finger) = each(screens)
+  tab = pause_at_last_chance(screen)
   box = tab.bounding_box("Resume")
   (x, y) = (box.x + 60.0, box.y + box.height - 4.0)
   hit(tab, x, y, is_finger)
@@ -343,7 +335,7 @@ test "after one click on Resume, any other press works" {
 test "a second click on Resume works no control, at any point of it and on any screen" {
   set_time_limit(240s)
   is_finger = each(true, false)
-  tab = open_at(7s, 360, 640)
+  tab = open_field(:patch, screen: upright_phone, at: last_chance)
   var rng = random.new(3)
   for _ in 0..20 {
     (width, height) = (320 + rng.below(1000), 280 + rng.below(600))
@@ -367,7 +359,7 @@ test "a second click on Resume works no control, at any point of it and on any s
 }
 
 test "a double tap on Resume spends nothing while a thumb is down too" {
-  tab = open_at(7s, 800, 370)
+  tab = open_field(:patch, screen: sideways_phone, at: last_chance)
   put_finger_on(tab, "Hold to hurry", finger: thumb)
   tap_with_finger(tab, "Pause")
   box = tab.bounding_box("Resume")

@@ -1,9 +1,10 @@
 import test_tabs { BrowserTab, becomes_true, css, open_blank_tab, role, wait }
 import ../helpers/easel { Easel }
+import ../helpers/known_rounds { play_as_demonstrated }
 import ../helpers/player {
-  hurry_to_the_end, open_menu, open_on_phone, open_pause_menu, play_number, press_at, retry_from,
+  hurry_to_the_end, open_field, open_menu, open_pause_menu, play_number, press_at, retry_from,
+  upright_phone,
 }
-import ../play/round { Round }
 
 with test_tabs
 
@@ -23,7 +24,7 @@ fn shows_rosette(tab: BrowserTab) -> Bool { tab.is_visible(role(:img, "Won witho
 const winning_tally = "Pumpkin Patch: 4 of 4 families out, 5 openings, 3 reunions"
 
 fn win_with_a_retry() -> BrowserTab {
-  tab = open_on_phone(:patch)
+  tab = open_field(:patch, screen: upright_phone)
   press_at(tab, [7s])
   wait(18s)
   retry_from(tab, 4)
@@ -51,7 +52,7 @@ test "three stars earn a rosette only with no retry, and a later retry doesn't l
   set_time_limit(400s)
   walls = leave_with(win_with_a_retry(), "0 3 0 0 0 0 0")
 
-  tab = open_on_phone(:patch)
+  tab = open_field(:patch, screen: upright_phone)
   press_at(tab, [7s, 21.6s, 49.9s, 50.7s, 56.4s])
   wait(3.6s)
   for button in ["Go back", "Cancel", "Resume"] { tab.click(button) }
@@ -70,7 +71,7 @@ test "three stars from before there were retries count as a rosette, whatever is
   expect honors(before) == "0 0 3R 2 0 0 0"
   before.close()
 
-  tab = open_on_phone(:hollow)
+  tab = open_field(:hollow, screen: upright_phone)
   hurry_to_the_end(tab)
   retry_from(tab, 10)
   hurry_to_the_end(tab)
@@ -81,7 +82,7 @@ test "three stars from before there were retries count as a rosette, whatever is
 
 test "a slow tractor and a retry from row 3 still earn a rosette, which is kept at the last wall" {
   set_time_limit(240s)
-  tab = open_on_phone(:patch)
+  tab = open_field(:patch, screen: upright_phone)
   wait(13s)
   retry_from(tab, 4)
   for control in ["Pause", "Slow tractor"] { tab.click(control) }
@@ -93,29 +94,12 @@ test "a slow tractor and a retry from row 3 still earn a rosette, which is kept 
   expect honors(tab) == "0 3R 0 0 0 0 0"
 }
 
-// This presses just after the demonstration would have.
-fn win_wild_field(tab: BrowserTab, seed: Int) {
-  var shown = Round(:wild, seed, is_demonstration: true), waited = 0.0
-  shown.advance(200.0)
-  for news in shown.news.filter(item => item.what is :opened(_)) {
-    while waited < news.at + 0.25 {
-      wait(200ms)
-      waited += 0.2
-    }
-
-    tab.press("space")
-  }
-
-  hurry_to_the_end(tab)
-  expect tab.is_visible("All out, all together!") and shows_rosette(tab)
-}
-
 test "a won number can be played again or left for a new one, and all share one record" {
   set_time_limit(400s)
-  tab = open_menu()
-  tab.resize(360, 640)
+  tab = open_menu(screen: upright_phone)
   play_number(tab, "4821")
-  win_wild_field(tab, 4821)
+  play_as_demonstrated(tab, :wild, 4821)
+  expect tab.is_visible("All out, all together!") and shows_rosette(tab)
   button = each("Play again", "Next: Wild Field")
   tab.click(button)
   name = tab.texts(css("h1"))[0]

@@ -1,7 +1,6 @@
 import test_tabs { BrowserTab, becomes_true, css, open_blank_tab, wait }
-import ../helpers/known_rounds { play_first_field, start_first_field }
+import ../helpers/known_rounds { play_as_demonstrated, play_first_field, start_first_field }
 import ../helpers/player { hurry_to_the_end, open_field }
-import ../play/round { Round }
 
 with test_tabs
 
@@ -27,21 +26,8 @@ test "a perfect round earns three stars, which outlast a reload and a worse roun
 test "each field's record is the stars that were earned in it" {
   set_time_limit(120s)
   play_first_field(is_perfect: false).close()
-
-  // This wins the second field, by pressing just after the demonstration would have.
-  var shown = Round(:patch, 3, is_demonstration: true), waited = 0.0
-  shown.advance(100.0)
   tab = open_field(:patch)
-  for news in shown.news.filter(item => item.what is :opened(_)) {
-    while waited < news.at + 0.25 {
-      wait(200ms)
-      waited += 0.2
-    }
-
-    tab.press("space")
-  }
-
-  hurry_to_the_end(tab)
+  play_as_demonstrated(tab, :patch, 3)
   tab.click("All fields")
   records = List.filled_by(7, i => tab.count(css(".fields li:nth-child({i + 1}) .earned")))
   expect records == [1, 3, 0, 0, 0, 0, 0] and tab.is_visible("Play First Furrow")

@@ -1,6 +1,6 @@
 import test_tabs { BrowserTab, becomes_true, css, wait }
 import ../helpers/easel { Easel }
-import ../helpers/known_rounds { is_last_chance_gold, start_first_field }
+import ../helpers/known_rounds { is_last_chance_gold, last_chance, start_first_field }
 import ../helpers/panel { purse }
 import ../helpers/player { open_field, open_pause_menu }
 
@@ -49,18 +49,11 @@ test "for a moment after the page pauses itself, no button gives up the round" {
   expect tab.is_visible("Pause")
 }
 
-// At 7 seconds in Pumpkin Patch, the gold wall is a quarter of a second from sealing the Abaras in.
-fn open_at_last_chance() -> BrowserTab {
-  tab = open_field(:patch)
-  wait(7s)
-  tab
-}
-
 fn trapped(tab: BrowserTab) -> List<Text> { tab.texts(css(".roster .tone-bad strong")) }
 
 test "a tap on the field resumes, and leaves time to skip the wall that was gold" {
   set_time_limit(120s)
-  tab = open_at_last_chance()
+  tab = open_field(:patch, at: last_chance)
   tab.click("Pause")
   wait(10s)
   expect is_last_chance_gold(tab)
@@ -77,7 +70,7 @@ test "a tap on the field resumes, and leaves time to skip the wall that was gold
 
 test "a player who comes back to the tab has a second, even if they hurry" {
   set_time_limit(120s)
-  tab = open_at_last_chance()
+  tab = open_field(:patch, at: last_chance)
   tab.hide()
   wait(3s)
   tab.show()
@@ -91,7 +84,7 @@ test "a player who comes back to the tab has a second, even if they hurry" {
 
 test "Space resumes when no button has the focus, and spends nothing while it's held" {
   set_time_limit(120s)
-  tab = open_at_last_chance()
+  tab = open_field(:patch, at: last_chance)
   tab.click("Pause")
   tab.click(css("h1"))
   expect not tab.is_focused("Resume")
@@ -163,7 +156,7 @@ table Gear | time_left: Duration {
 test "however a player pauses and resumes, the tractor stands for a second and then drives on" {
   set_time_limit(120s)
   gear = each(Gear.all)
-  tab = open_at_last_chance()
+  tab = open_field(:patch, at: last_chance)
   for i, way in WayBack.all {
     step_out(tab, WayOut.all[(i + Int(gear)) % 3])
     if tab.is_checked("Slow tractor") != (gear == :slow) { tab.click("Slow tractor") }
@@ -190,7 +183,7 @@ test "however a player pauses and resumes, the tractor stands for a second and t
 }
 
 test "the second after a resume is no longer on a page that stalls" {
-  tab = open_at_last_chance()
+  tab = open_field(:patch, at: last_chance)
   tab.click("Pause")
   tab.set_frame_rate(1)
   tab.click("Resume")
