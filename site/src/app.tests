@@ -1,6 +1,7 @@
 import test_tabs { BrowserTab, becomes_true, css, open_tab, wait }
 import ./helpers/easel { Easel }
 import ./helpers/known_rounds { harvest_presses }
+import ./helpers/panel { heading, line, standings, tally }
 import ./helpers/player {
   Screen, go_back_to, hurry_to_the_end, open_field, open_menu, open_pause_menu, play_number,
   press_at, retry_from, short_phone,
@@ -63,7 +64,7 @@ test "looking back, the pause and the results of a retry fit on those screens to
   for row in [3, 14] {
     go_back_to(tab, row)
     expect_to_fit(tab, height)
-    expect tab.count(css(".roster small")) == 8 and not tab.overflows_horizontally(css(".roster"))
+    expect standings(tab).size == 8 and not tab.overflows_horizontally(css(".roster"))
     expect tab.is_visible(if row == 3 { "At the gate" } else { "Trapped" })
   }
 
@@ -83,7 +84,7 @@ fn expect_in_panel(tab: BrowserTab, target: Str) {
 }
 
 fn expect_whole_name(tab: BrowserTab, height: Int) {
-  expect tab.texts(css("h1")) == ["Wild Field 999999"] and not tab.overflows_horizontally(css("h1"))
+  expect heading(tab) == "Wild Field 999999" and not tab.overflows_horizontally(css("h1"))
   expect_in_panel(tab, css("h1"))
   expect_to_fit(tab, height)
   name = tab.bounding_box(css("h1"))
@@ -108,8 +109,7 @@ test "the number's box, its message and the longest name fit on those screens" {
   hurry_to_the_end(tab)
   retry_from(tab, 12)
   hurry_to_the_end(tab)
-  expect tab.has_text(css(".tally"), "Wild Field 999999: ")
-    and tab.has_text(css(".tally"), "1 retry")
+  expect tally(tab).starts_with("Wild Field 999999: ") and tally(tab).ends_with(", 1 retry")
   expect_in_panel(tab, css(".tally"))
   expect_to_fit(tab, height)
 }
@@ -153,7 +153,7 @@ test "the longest name is wholly in view on a short screen" {
   tab.type("Wild Field number", "999999")
   for button in ["Play this number", "Pause", "Go back", "Cancel", "Resume"] {
     tab.tap(button)
-    expect tab.texts(css("h1")) == ["Wild Field 999999"]
+    expect heading(tab) == "Wild Field 999999"
     expect_all_in_view(tab, 800, 280)
   }
 }
@@ -187,7 +187,7 @@ test "the longest lines are wholly in view on every screen from 280 high" {
     for key in ["p", "r", "escape", "p"] {
       tab.press(key)
       ending = if key == "r" { "were trapped in this row." } else { "are trapped." }
-      expect tab.texts(css(".remark")) == ["{everyone} {ending}"]
+      expect line(tab) == "{everyone} {ending}"
       expect_all_in_view(tab, 800, height)
     }
   }
@@ -221,14 +221,14 @@ fn first_rows(tab: BrowserTab) -> List<Text> {
 
 test "the wild field is the same when it's started over, and new when it's chosen again" {
   tab = open_field(:wild)
-  (first, name) = (first_rows(tab), tab.texts(css("h1")))
+  (first, name) = (first_rows(tab), heading(tab))
   open_pause_menu(tab)
   tab.click("Start over")
-  expect first_rows(tab) == first and tab.texts(css("h1")) == name
+  expect first_rows(tab) == first and heading(tab) == name
   open_pause_menu(tab)
   tab.click("All fields")
   tab.click(css(".fields button", showing: "Wild Field"))
-  expect first_rows(tab) != first and tab.texts(css("h1")) != name
+  expect first_rows(tab) != first and heading(tab) != name
 }
 
 type FixedLuck { number: WildNumber }
@@ -240,7 +240,7 @@ FixedLuck is Luck {
 test "a wild field that can't be won is passed over" with Luck = FixedLuck { number: 7 } {
   expect not rehearsal.can_be_won(:wild, 7) and rehearsal.can_be_won(:wild, 1_000_007)
   tab = open_field(:wild)
-  expect tab.texts(css("h1")) == ["Wild Field 7"]
+  expect heading(tab) == "Wild Field 7"
   shown = first_rows(tab)
   for seed in [7, 8, 1_000_007] {
     game = Round(:wild, seed).game

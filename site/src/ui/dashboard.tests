@@ -3,7 +3,7 @@
 import random
 import test_tabs { BrowserTab, TestColor, css, wait }
 import ../helpers/easel { Easel }
-import ../helpers/panel { purse }
+import ../helpers/panel { is_hurrying, purse }
 import ../helpers/player { open_field, open_pause_menu }
 import ../play/point { Point }
 
@@ -139,7 +139,7 @@ test "the tractor hurries exactly while a key or a pointer is holding it" {
       take_hold(tab, grip)
     }
 
-    expect (held, tab.attribute("Hold to hurry", "aria-pressed") == "true") == (held, held.size > 0)
+    expect (held, is_hurrying(tab)) == (held, held.size > 0)
   }
 }
 

@@ -1,6 +1,6 @@
 import test_tabs { BrowserTab, becomes_true, css, open_tab, wait }
 import ../helpers/easel { Easel }
-import ../helpers/panel { purse }
+import ../helpers/panel { purse, readings, standings, tally }
 import ../helpers/player {
   go_back_to, hurry_to_the_end, open_field, press_at, retry_from, upright_phone, wild_walls,
 }
@@ -8,9 +8,6 @@ import ../helpers/player {
 with test_tabs
 
 const nobody = "Nobody was trapped in this row."
-
-// The row, the tokens and the line.
-fn readings(tab: BrowserTab) -> List<Text> { tab.texts(css(".progress, .purse, .remark")) }
 
 // The last wall of row 4 has trapped the Abaras and Brennans, and the tractor is on row 5.
 fn slip_in_row_4() -> BrowserTab {
@@ -30,7 +27,7 @@ test "looking back shows the start of each row, and the wall that trapped someon
   wait(200ms)
   expect readings(tab)
     == ["Row 4 of 9", "3 tokens", "The Abaras and Brennans were trapped in this row."]
-  expect tab.texts(css(".roster small"))[..2] == ["In danger", "In danger"]
+  expect standings(tab)[..2] == ["In danger", "In danger"]
   expect easel.marked_places(3) == [0] and easel.places_colored(3, "#ffc933").is_empty()
   expect easel.row(4) == "............."
 
@@ -42,7 +39,7 @@ test "looking back shows the start of each row, and the wall that trapped someon
 
   for _ in 0..2 { tab.click("Later") }
   expect readings(tab) == ["Row 5 of 9", "3 tokens", nobody]
-  expect tab.texts(css(".roster small"))[..2] == ["Trapped", "Trapped"]
+  expect standings(tab)[..2] == ["Trapped", "Trapped"]
   expect tab.is_enabled("Earlier") and tab.is_disabled("Later")
 
   wait(10s)
@@ -145,9 +142,9 @@ test "a retry goes on at once, and can't go back to what was given up" {
   tab = slip_in_row_4()
   retry_from(tab, 4)
   wait(9.8s)
-  expect tab.texts(css(".roster small"))[..2] == ["In danger", "In danger"]
+  expect standings(tab)[..2] == ["In danger", "In danger"]
   wait(200ms)
-  expect tab.texts(css(".roster small"))[..2] == ["Trapped", "Trapped"]
+  expect standings(tab)[..2] == ["Trapped", "Trapped"]
 
   retry_from(tab, 4)
   go_back_to(tab, 5)
@@ -158,17 +155,17 @@ test "a retry goes on at once, and can't go back to what was given up" {
 test "the tally counts retries, until the field starts from its beginning" {
   set_time_limit(240s)
   tab = open_field(:harvest, screen: upright_phone)
-  tally = "Last Harvest: 0 of 8 families out, 0 openings, 0 reunions"
+  lost = "Last Harvest: 0 of 8 families out, 0 openings, 0 reunions"
   hurry_to_the_end(tab)
   for (row, ending) in [(5, ", 1 retry"), (4, ", 2 retries"), (3, ""), (14, ", 1 retry")] {
     retry_from(tab, row)
     hurry_to_the_end(tab)
-    expect tab.texts(css(".tally")) == [tally + ending]
+    expect tally(tab) == lost + ending
   }
 
   tab.click("Try again")
   hurry_to_the_end(tab)
-  expect tab.texts(css(".tally")) == [tally]
+  expect tally(tab) == lost
 }
 
 test "after a retry the coach gives a later lesson again, and waits through a look back" {
@@ -199,5 +196,5 @@ test "the Wild Field has the same walls after a retry" {
   tab = open_field(:wild)
   first = wild_walls(tab)
   retry_from(tab, 4)
-  expect wild_walls(tab) == first and tab.has_text(css(".tally"), ", 1 retry")
+  expect wild_walls(tab) == first and tally(tab).ends_with(", 1 retry")
 }

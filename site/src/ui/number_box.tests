@@ -1,5 +1,5 @@
 import test_tabs { BrowserTab, becomes_true, css, wait }
-import ../helpers/panel { purse }
+import ../helpers/panel { heading, purse, tally }
 import ../helpers/player {
   open_field, open_menu, open_pause_menu, play_number, retry_from, wild_walls,
 }
@@ -10,10 +10,6 @@ with test_tabs
 
 const box = "Wild Field number"
 const refusal = "Type a number from 0 to 999999."
-
-fn heading(tab: BrowserTab) -> Text { tab.texts(css("h1")).join("") }
-
-fn tally(tab: BrowserTab) -> Text { tab.texts(css(".tally")).join("") }
 
 fn expect_beginning_of(tab: BrowserTab, name: Str) {
   expect heading(tab) == name and tab.is_visible("Row 3 of 12") and purse(tab) == "2 tokens"

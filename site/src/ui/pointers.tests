@@ -1,7 +1,7 @@
 import random
 import test_tabs { BrowserTab, css, wait }
 import ../helpers/known_rounds { is_last_chance_gold, last_chance }
-import ../helpers/panel { purse }
+import ../helpers/panel { is_hurrying, progress, purse, readings, trapped }
 import ../helpers/player { Screen, desktop, open_field, short_phone, sideways_phone, upright_phone }
 
 with test_tabs
@@ -21,8 +21,6 @@ fn tap_with_finger(tab: BrowserTab, target: Str) {
   tab.finger_up()
 }
 
-fn is_hurrying(tab: BrowserTab) -> Bool { tab.attribute("Hold to hurry", "aria-pressed") == "true" }
-
 test "Pause works while a thumb holds Hold to hurry" {
   set_time_limit(120s)
   screen = each(phones)
@@ -34,7 +32,7 @@ test "Pause works while a thumb holds Hold to hurry" {
   tab.finger_up(finger: thumb)
   wait(10s)
   expect tab.is_visible("Resume") and tab.is_visible("Row 3 of 9") and purse(tab) == "2 tokens"
-  expect tab.count(css(".roster .tone-bad")) == 0
+  expect trapped(tab).is_empty()
   tab.tap("Resume")
   expect not is_hurrying(tab)
 }
@@ -46,10 +44,10 @@ test "Go back works while a thumb holds Hold to hurry" {
   tab = open_field(:patch, screen: screen, at: 1s)
   put_finger_on(tab, "Hold to hurry", finger: thumb)
   tap_with_finger(tab, "Go back")
-  expect tab.texts(css(".progress, .purse, .remark")) == still
+  expect readings(tab) == still
   wait(2s)
   tab.finger_up(finger: thumb)
-  expect tab.texts(css(".progress, .purse, .remark")) == still
+  expect readings(tab) == still
   tab.tap("Cancel")
   expect tab.is_visible("Resume")
 }
@@ -94,7 +92,7 @@ test "every control acts once for a tap, while the thumb that was hurrying stays
   expect not tab.is_checked("Sound") and tab.is_checked("Slow tractor")
   for (button, row) in [("Go back", 3), ("Later", 4), ("Later", 5), ("Earlier", 4), ("Cancel", 5)] {
     tap_with_finger(tab, button)
-    expect (button, tab.texts(css(".progress"))) == (button, ["Row {row} of 9"])
+    expect (button, progress(tab)) == (button, "Row {row} of 9")
   }
 
   for button in ["Resume", "Skip the wall"] {

@@ -1,25 +1,13 @@
-import test_tabs { BrowserTab, becomes_true, css, open_blank_tab, role, wait }
+import test_tabs { BrowserTab, becomes_true, css, open_blank_tab, wait }
 import ../helpers/easel { Easel }
-import ../helpers/known_rounds { play_as_demonstrated }
+import ../helpers/known_rounds { play_as_demonstrated, play_first_field, start_first_field }
+import ../helpers/panel { heading, honors, shows_rosette, standings }
 import ../helpers/player {
   hurry_to_the_end, open_field, open_menu, open_pause_menu, play_number, press_at, retry_from,
   upright_phone,
 }
 
 with test_tabs
-
-// Each field's stars, with an R if it has a rosette.
-fn honors(tab: BrowserTab) -> Text {
-  List
-    .filled_by(7, i => {
-      item = ".fields li:nth-child({i + 1})"
-      rosettes = tab.count(css("{item} [aria-label='Won without a retry']"))
-      "{tab.count(css("{item} .earned"))}{"R".repeat(rosettes)}"
-    })
-    .join(" ")
-}
-
-fn shows_rosette(tab: BrowserTab) -> Bool { tab.is_visible(role(:img, "Won without a retry")) }
 
 const winning_tally = "Pumpkin Patch: 4 of 4 families out, 5 openings, 3 reunions"
 
@@ -102,7 +90,7 @@ test "a won number can be played again or left for a new one, and all share one 
   expect tab.is_visible("All out, all together!") and shows_rosette(tab)
   button = each("Play again", "Next: Wild Field")
   tab.click(button)
-  name = tab.texts(css("h1"))[0]
+  name = heading(tab)
   expect name.starts_with("Wild Field ") and (name == "Wild Field 4821") == (button == "Play again")
 
   open_pause_menu(tab)
@@ -113,4 +101,46 @@ test "a won number can be played again or left for a new one, and all share one 
   tab.reload()
   expect tab.count(css(".fields li")) == 7 and honors(tab) == "0 0 0 0 0 0 3R"
   expect tab.texts(css(".fields li:last-child :is(strong, small)")) == ["Wild Field", "Always new"]
+}
+
+test "a perfect round earns three stars, which outlast a reload and a worse round" {
+  set_time_limit(120s)
+  tab = play_first_field(is_perfect: true)
+  expect tab.is_visible("All out, all together!") and tab.count(css(".earned")) == 3
+  expect tab.is_visible("First Furrow: 3 of 3 families out, 3 openings, 2 reunions")
+  expect standings(tab) == ["Out", "Out", "Out"]
+  tab.click("Next: Pumpkin Patch")
+  expect tab.is_visible("Row 3 of 9")
+  tab.close()
+
+  again = play_first_field(is_perfect: false)
+  expect again.is_visible("Some got out") and again.count(css(".earned")) == 1
+  expect standings(again) == ["Trapped", "Trapped", "Out"]
+  again.reload()
+  expect honors(again) == "3R 0 0 0 0 0 0" and again.is_visible("Play Pumpkin Patch")
+}
+
+test "each field's record is the stars that were earned in it" {
+  set_time_limit(120s)
+  play_first_field(is_perfect: false).close()
+  tab = open_field(:patch)
+  play_as_demonstrated(tab, :patch, 3)
+  tab.click("All fields")
+  expect honors(tab) == "1 3R 0 0 0 0 0" and tab.is_visible("Play First Furrow")
+}
+
+test "records that can't be read are ignored" {
+  tab = open_blank_tab()
+  tab.store(:local, "records", each("nonsense", `{"stars":{"furrow":9}}`))
+  tab.visit("/")
+  expect honors(tab) == "0 0 0 0 0 0 0" and tab.is_visible("Play First Furrow")
+}
+
+test "the stars are kept if the player leaves while the families walk to the picnic" {
+  set_time_limit(120s)
+  tab = start_first_field(is_perfect: true)
+  tab.key_down("f")
+  expect becomes_true(40s, () => tab.is_visible("The maze is finished. Off to the picnic!"))
+  tab.reload()
+  expect honors(tab) == "3R 0 0 0 0 0 0"
 }

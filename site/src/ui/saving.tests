@@ -1,6 +1,7 @@
-import test_tabs { becomes_true, css, wait }
+import test_tabs { becomes_true, wait }
 import ../helpers/easel { Easel, hex }
 import ../helpers/known_rounds { play_first_field, replay_first_field }
+import ../helpers/panel { heading, tally, trapped }
 import ../helpers/pictures { Picture }
 import ../helpers/player { hurry_to_the_end, open_field }
 import ../play/households { household }
@@ -13,9 +14,9 @@ with test_tabs
 test "the finished maze is saved as a picture" {
   set_time_limit(120s)
   tab = open_field(:patch)
-  expect tab.texts(css("h1")) == ["Pumpkin Patch"] and not tab.is_visible("Save the maze")
+  expect heading(tab) == "Pumpkin Patch" and not tab.is_visible("Save the maze")
   hurry_to_the_end(tab)
-  expect tab.texts(css(".tally"))[0].starts_with("Pumpkin Patch: ")
+  expect tally(tab).starts_with("Pumpkin Patch: ")
   tab.click("Save the maze")
   tab.click("All fields")
   expect becomes_true(10s, () => tab.downloads().size == 1)
@@ -74,7 +75,7 @@ test "a picture that's saved at once shows the same maze as one that's saved lat
   set_time_limit(120s)
   tab = open_field(:patch)
   tab.key_down("f")
-  expect becomes_true(40s, () => tab.count(css(".roster small", text: "Trapped")) == 4)
+  expect becomes_true(40s, () => trapped(tab).size == 4)
   tab.key_up("f")
   expect becomes_true(10s, () => tab.is_visible("Save the maze"))
   for saved in 1..=2 {

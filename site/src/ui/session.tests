@@ -1,7 +1,7 @@
 import test_tabs { BrowserTab, becomes_true, css, wait }
 import ../helpers/easel { Easel }
 import ../helpers/known_rounds { is_last_chance_gold, last_chance, start_first_field }
-import ../helpers/panel { purse }
+import ../helpers/panel { purse, tally, trapped }
 import ../helpers/player { open_field, open_pause_menu }
 
 with test_tabs
@@ -20,11 +20,11 @@ test "for a moment after a round ends, no button gives up its maze" {
   tab = if each(true, false) { start_first_field(is_perfect: true) } else { open_field(:patch) }
   tab.key_down("f")
   expect becomes_true(40s, () => tab.is_visible("Save the maze"))
-  tally = tab.texts(css(".tally"))
+  result = tally(tab)
   wait(600ms)
   for number in 1..=tab.count(css(".controls button")) {
     hit_button(tab, number)
-    expect tab.texts(css(".tally")) == tally
+    expect tally(tab) == result
   }
 
   // The last button is All fields, which now has the focus.
@@ -48,8 +48,6 @@ test "for a moment after the page pauses itself, no button gives up the round" {
   // The first button is Resume, which works at once.
   expect tab.is_visible("Pause")
 }
-
-fn trapped(tab: BrowserTab) -> List<Text> { tab.texts(css(".roster .tone-bad strong")) }
 
 test "a tap on the field resumes, and leaves time to skip the wall that was gold" {
   set_time_limit(120s)
