@@ -1,5 +1,6 @@
 import test_tabs { TestColor, becomes_true, role, wait }
 import ../helpers/easel { Easel, hex }
+import ../helpers/fit { expect_to_fit }
 import ../helpers/known_rounds { harvest_presses }
 import ../helpers/player { hurry_to_the_end, open_field, press_at, upright_phone }
 
@@ -45,8 +46,7 @@ test "with eight families, no route in the saved picture touches the corn" {
   press_at(tab, harvest_presses)
   hurry_to_the_end(tab)
   for label in ["3 of 3 stars", "Won without a retry"] { expect tab.is_visible(role(:img, label)) }
-  last_button = tab.bounding_box("All fields")
-  expect last_button.y + last_button.height <= 640.0
+  expect_to_fit(tab, upright_phone)
   tab.click("Save the maze")
   expect becomes_true(10s, () => tab.downloads().size == 1)
 
