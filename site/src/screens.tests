@@ -2,7 +2,7 @@
 import test_tabs { becomes_true, css, wait }
 import ./helpers/fit { expect_to_fit }
 import ./helpers/known_rounds { harvest_presses }
-import ./helpers/panel { heading, line, standings, tally }
+import ./helpers/panel { heading, line, shows_rosette, standings, tally }
 import ./helpers/player {
   Screen, desktop, go_back_to, hurry_to_the_end, open_field, open_menu, play_number, press_at,
   retry_from, short_phone, sideways_phone, small_laptop, upright_phone,
@@ -135,4 +135,40 @@ test "Go back is more than a thumb's width from every button that's pressed in h
   for other in tab.bounding_boxes(css(".skip, .hurry, [aria-label=Pause]")) {
     expect max(other.x - back.x - back.width, other.y - back.y - back.height) >= 100.0
   }
+}
+
+test "on each side of each limit, the panel has its place, its width and a roster or none" {
+  set_time_limit(120s)
+  tab = open_field(:harvest)
+  for (width, height, place, panel_width, families) in [
+    (800, 521, "left", 384.0, 8),
+    (861, 1000, "left", 384.0, 8),
+    (800, 520, "left", 304.0, 0),
+    (800, 370, "left", 304.0, 0),
+    (800, 369, "left", 431.0, 0),
+    (800, 280, "left", 512.0, 0),
+    (860, 1000, "below", 860.0, 0),
+  ] {
+    tab.resize(width, height)
+    (panel, field) = (tab.bounding_box(css(".panel")), tab.bounding_box(css("canvas")))
+    is_placed = if place == "left" {
+      field.x == panel.x + panel.width
+    } else {
+      panel.y == field.y + field.height
+    }
+
+    expect (width, height, is_placed, panel.width, standings(tab).size)
+      == (width, height, true, panel_width, families)
+  }
+}
+
+test "the results fit on a short screen, with three stars and a rosette or with one star" {
+  set_time_limit(120s)
+  (presses, headline, stars) = each((3, "All out, all together!", 3), (2, "Some got out", 1))
+  tab = open_field(:furrow, screen: Screen { ..short_phone, has_touch: true })
+  press_at(tab, [13s, 20s, 42.6s][..presses])
+  hurry_to_the_end(tab)
+  expect heading(tab) == headline and tab.count(css(".earned")) == stars
+  expect shows_rosette(tab) == (stars == 3)
+  expect_to_fit(tab, short_phone, parts: ".panel *")
 }

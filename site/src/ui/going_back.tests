@@ -1,6 +1,6 @@
 import test_tabs { BrowserTab, becomes_true, css, open_tab, wait }
 import ../helpers/easel { Easel }
-import ../helpers/panel { purse, readings, standings, tally }
+import ../helpers/panel { progress, purse, readings, standings, tally }
 import ../helpers/player {
   go_back_to, hurry_to_the_end, open_field, press_at, retry_from, upright_phone, wild_walls,
 }
@@ -197,4 +197,11 @@ test "the Wild Field has the same walls after a retry" {
   first = wild_walls(tab)
   retry_from(tab, 4)
   expect wild_walls(tab) == first and tally(tab).ends_with(", 1 retry")
+}
+
+test "moving to another row doesn't make Retry wait again" {
+  tab = open_field(:patch, screen: upright_phone, at: 13s)
+  go_back_to(tab, 3)
+  for key in ["right", "enter"] { tab.press(key) }
+  expect tab.is_visible("Pause") and progress(tab) == "Row 4 of 9"
 }

@@ -1,7 +1,7 @@
 // The line of words in the panel. Its timing is tested with no page in play/narration.tests.
 import test_tabs { css, wait }
 import ../helpers/panel { line, purse }
-import ../helpers/player { open_field }
+import ../helpers/player { open_field, press_at }
 
 with test_tabs
 
@@ -60,4 +60,23 @@ test "a press that skips a wall just after a trapping leaves that news up" {
     wait(pause)
     expect purse(tab) == "1 token" and line(tab) == "The Castillos are trapped."
   }
+}
+
+test "in a field with colors, the line explains them whenever there's no news" {
+  colors = "Each color shows where a group can walk. Keep a way out for every one."
+  tab = open_field(:hollow, at: 5s)
+  expect line(tab) == colors
+  wait(7s)
+  expect line(tab) == "The Brennans are trapped."
+  wait(5s)
+  expect line(tab) == colors
+}
+
+test "in a field with no help, the line says to trace the passages, until the tokens run out" {
+  tab = open_field(:hill, at: 5s)
+  expect line(tab) == "Trace the passages. Will everyone still have a way out?"
+  press_at(tab, [5.4s, 6.4s], from: 5s)
+  expect purse(tab) == "0 tokens" and line(tab) == "You skipped a wall, for one token."
+  wait(2s)
+  expect line(tab) == "You have no tokens. Only a lucky reunion can earn more."
 }

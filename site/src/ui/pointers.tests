@@ -364,3 +364,38 @@ test "a double tap on Resume spends nothing while a thumb is down too" {
   for _ in 0..2 { hit(tab, box.x + 60.0, box.y + box.height - 4.0, true) }
   expect tab.is_visible("Pause") and purse(tab) == "2 tokens"
 }
+
+test "a mouse that moves 15 pixels on a paused field resumes, and one that moves 16 is dragging" {
+  (distance, button) = each((15.0, "Pause"), (16.0, "Resume"))
+  tab = pause_at_last_chance(desktop)
+  tab.point_at(field, 400.0, 400.0)
+  tab.pointer_down()
+  tab.point_at(field, 400.0 + distance, 400.0)
+  tab.pointer_up()
+  expect tab.is_visible(button) and purse(tab) == "2 tokens"
+}
+
+test "a second click is at the same point of Resume within 8 pixels, or 24 for a finger" {
+  set_time_limit(120s)
+  (screen, is_finger, spread) = each((desktop, false, 8.0), (sideways_phone, true, 24.0))
+  (distance, tokens) = each((spread, "2 tokens"), (spread + 1.0, "1 token"))
+  tab = pause_at_last_chance(screen)
+  box = tab.bounding_box("Resume")
+
+  // A browser gives a click's place in whole pixels, so only from one of those is the limit exact.
+  (x, y) = (box.x + 60.0, (box.y + box.height - 4.0).round())
+  hit(tab, x, y, is_finger)
+  wait(100ms)
+  hit(tab, x + distance, y, is_finger)
+  expect purse(tab) == tokens
+}
+
+test "a tap on Cancel counts even if the row on show changes while the finger is down" {
+  tab = open_field(:patch, screen: upright_phone, at: 13s)
+  tab.press("r")
+  put_finger_on(tab, "Cancel")
+  tab.press("right")
+  expect progress(tab) == "Row 4 of 9"
+  tab.finger_up()
+  expect ways_out(tab) == ["Resume"]
+}

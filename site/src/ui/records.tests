@@ -144,3 +144,11 @@ test "the stars are kept if the player leaves while the families walk to the pic
   tab.reload()
   expect honors(tab) == "3R 0 0 0 0 0 0"
 }
+
+test "the list adds up both kinds of record, and then suggests the Wild Field" {
+  tab = open_blank_tab()
+  tab.store(:local, "records", `{"stars":{"furrow":3,"patch":2,"hollow":2,"hill":2,"acre":2}}`)
+  tab.store(:local, "retried-records", `{"stars":{"harvest":3}}`)
+  tab.visit("/")
+  expect tab.texts(css("button"))[0] == "Play Wild Field" and honors(tab) == "3R 2 2 2 2 3 0"
+}
