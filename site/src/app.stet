@@ -11,6 +11,7 @@ import ./ui/stage { Stage }
 
 with Luck = RandomLuck {}
 
+// Only a landing pointer is heard here. `pointers.watch` hears the rest, and says why.
 view Page() {
   <main
     class="light phase-{session.phase.name}"

@@ -1,48 +1,48 @@
 // Tells what a finger or a mouse meant, since a browser's clicks don't. It sends none for a finger
 // that shares the screen with another, and it aims one at whatever has come under the pointer.
+//
+// A pointer lands, moves and lifts, and then the browser may send its click. The functions for
+// those come in that order below.
 import browser
-import ../play/point { Point }
-import ./session { Phase }
-
-// A pointer that goes further than this many pixels from where it landed is dragging.
-const longest_wobble = 15.0
+import ./contacts { Contact, Contacts, Pixel }
+import ./session
 
 // How long after the first click of a double click the second may land, and how many pixels away.
 const double_click_ms = 500.0
 const mouse_spread = 8.0
 const finger_spread = 24.0
 
-// A pointer that's down. Its target, point and phase are from when it landed.
-type Contact {
-  target: Element,
-  point: Point,
-  phase: Phase,
-  has_company: Bool = false,
-  is_gesture: Bool = false,
-}
-
 // Its time is the event's own, so a page that stalls between two clicks still sees them as a pair.
-type Click { point: Point, time_stamp: F64 }
+type Click { place: Pixel, time_stamp: F64 }
 
-var contacts = Map<Int, Contact>()
+// Why the browser's click for a pointer must reach no control.
+type ClickFault =
+  // It's the second of a double click, and another control has come under it.
+  | repeated
+  // The pointer landed in an earlier phase, on something that has gone.
+  | left_over
+  // The pointer had company. The page sends such a tap's click itself, and it mustn't act twice.
+  | accompanied
+
+var down = Contacts()
 var first_click: Click? = none
 
-// Whether the browser's click for the latest pointer is kept from every control.
-var drops_click = false
+// This is about the pointer that last landed or lifted.
+var click_fault: ClickFault? = none
 
-// A pointer is followed from `land`, and these hear it even outside the page.
-pub fn watch() {
-  window.on_pointermove(event => move(event))
-  window.on_pointerup(event => lift(event))
-  window.on_pointercancel(event => _ = @contacts.swap_remove(event.pointer_id))
-  window.on_click(event => screen_click(event), capture: true)
+// Whether a pointer that's landing may work the control that's under it.
+pub fn is_meant(event: PointerEvent) -> Bool { event.button == 0 and not is_repeat(event) }
+
+// Whether a pointer that's lifting has made a tap.
+pub fn is_tap(id: Int) -> Bool {
+  @down.get(id) is some(contact) and contact.is_tap(session.phase)
 }
 
 // For a button that gives way to the round's controls. If this click turns out to be the first of
 // two, the second doesn't work them. A click that has no count is a keyboard's.
 pub fn ignore_repeat_of(click: PointerEvent) {
   if click.click_count == 0 { return }
-  @first_click = Click { point: point_of(click), time_stamp: click.time_stamp }
+  @first_click = Click { place: place_of(click), time_stamp: click.time_stamp }
 }
 
 fn is_repeat(event: PointerEvent) -> Bool {
@@ -50,72 +50,71 @@ fn is_repeat(event: PointerEvent) -> Bool {
   spread = if event.touch or event.pen { finger_spread } else { mouse_spread }
   session.phase == :playing
     and event.time_stamp - first.time_stamp <= double_click_ms
-    and first.point.distance_to(point_of(event)) <= spread
+    and first.place.distance_to(place_of(event)) <= spread
 }
 
-// Whether a pointer that's landing may work the control that's under it.
-pub fn is_meant(event: PointerEvent) -> Bool { event.button == 0 and not is_repeat(event) }
+fn place_of(event: PointerEvent) -> Pixel { Pixel { x: event.client_x, y: event.client_y } }
 
+// These listen on the window, to follow a pointer even outside the page, and so they get the
+// browser's own events. `land` is a handler in app.stet instead, and gets Stet's PointerEvent. It
+// needs the event's time, which a page test simulates only for a handler.
+pub fn watch() {
+  window.on_pointermove(event => move(event))
+  window.on_pointerup(event => lift(event))
+  window.on_pointercancel(event => _ = @down.remove(event.pointer_id))
+  window.on_click(event => drop_if_faulty(event), capture: true)
+}
+
+// This and `lift` run after the handlers of the element that's under the pointer.
 pub fn land(event: PointerEvent) {
-  @drops_click = is_repeat(event)
-
-  // Otherwise the finger would move the focus as it lifts, to whatever is under it by then.
-  if event.touch and session.phase == :playing { event.prevent_default() }
-
-  // The first finger is alone, even if the page never heard an earlier one lift.
+  @click_fault = if is_repeat(event) { :repeated } else { none }
+  hold_focus(event)
   original = browser.event_of(event.handle)?.as<browser.PointerEvent>() else return
-  if original.is_primary { @contacts.clear() }
-  if not is_meant(event) { return }
-  target = original.target_element else return
-  var contact = Contact { target, point: point_of(event), phase: session.phase }
-  for _, edit other in @contacts {
-    (contact.has_company, other.has_company) = (true, true)
-
-    // A finger that landed during play is playing. Any two others may be starting a pinch.
-    if contact.phase != :playing and other.phase != :playing {
-      (contact.is_gesture, other.is_gesture) = (true, true)
-    }
+  forget_lost_fingers(original)
+  if is_meant(event) and original.target_element is some(target) {
+    @down.add(event.id, Contact { target, place: place_of(event), phase: session.phase })
   }
+}
 
-  @contacts[event.id] = contact
+// Otherwise a finger would move the focus as it lifts, to whatever is under it by then.
+fn hold_focus(event: PointerEvent) {
+  if event.touch and session.phase == :playing { event.prevent_default() }
+}
+
+// The first finger is alone, even if the page never heard an earlier one lift.
+fn forget_lost_fingers(landing: browser.PointerEvent) {
+  if landing.is_primary { @down = Contacts() }
 }
 
 fn move(event: browser.PointerEvent) {
-  point = Point { x: event.client_x, y: event.client_y }
-  if edit @contacts.get(event.pointer_id) is some(contact)
-      and contact.point.distance_to(point) > longest_wobble {
-    contact.is_gesture = true
-  }
+  @down.move(event.pointer_id, Pixel { x: event.client_x, y: event.client_y })
 }
 
-// Whether a pointer that's lifting has made a tap. One that's left over from another screen wasn't
-// aimed at anything on this one.
-pub fn is_tap(id: Int) -> Bool {
-  @contacts.get(id) is some(contact) and not contact.is_gesture and contact.phase == session.phase
-}
-
-// This runs after the handlers of the element that's under the pointer.
 fn lift(event: browser.PointerEvent) {
-  was_tap = is_tap(event.pointer_id)
-  contact = @contacts.swap_remove(event.pointer_id) else return
-  @drops_click = contact.has_company or contact.phase != session.phase
-  if contact.has_company and was_tap { send_click(contact) }
+  contact = @down.remove(event.pointer_id) else return
+  @click_fault = if contact.is_left_over(session.phase) {
+    :left_over
+  } else if contact.has_company {
+    :accompanied
+  } else {
+    none
+  }
+
+  if contact.has_company and contact.is_tap(session.phase) { send_click(contact) }
 }
 
 action send_click(contact: Contact) {
   overlap if running
 
-  Point { x, y } = contact.point
+  Pixel { x, y } = contact.place
   click = MouseEvent("click", bubbles: true, cancelable: true, detail: 1, client_x: x, client_y: y)
   _ = await contact.target.dispatch_event(click)
 }
 
 // This lets through a keyboard's clicks, and the page's own, which aren't trusted.
-fn screen_click(event: MouseEvent) {
-  if not @drops_click or event.detail == 0 or not event.is_trusted { return }
-  @drops_click = false
-  event.prevent_default()
-  event.stop_propagation()
+fn drop_if_faulty(click: MouseEvent) {
+  if @click_fault is none or click.detail == 0 or not click.is_trusted { return }
+  @click_fault = none
+  click.prevent_default()
+  click.stop_propagation()
 }
-
-fn point_of(event: PointerEvent) -> Point { Point { x: event.client_x, y: event.client_y } }
