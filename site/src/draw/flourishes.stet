@@ -1,13 +1,14 @@
 // Short animations for the news. Each depends only on its age, so none needs any state.
 import browser
 import math { tau }
+import ../play/newsreel { news_seconds }
 import ../play/point { Point, middle_of, middle_of_slot }
-import ../play/round { Round, news_seconds }
+import ../play/round { Round }
 import ../rules/game { reunion_reward }
 import ./brush { Pen, at, cream, gold, ink }
 
 pub fn draw_on_ground(pen: Pen, round: Round) {
-  for news in round.news {
+  for news in round.news.items {
     :reunited(_, way) = news.what else continue
     fading(pen, round.seconds - news.at, news_seconds, _ => {
       brush.path(pen, gold, 0.3, way.map(middle_of))
@@ -18,7 +19,7 @@ pub fn draw_on_ground(pen: Pen, round: Round) {
 
 pub fn draw_in_air(pen: Pen, round: Round) {
   tractor = round.tractor.pose(round.game.maze).position
-  for news in round.news {
+  for news in round.news.items {
     age = round.seconds - news.at
     match news.what {
       :opened(slot) => fading(pen, age, 0.7, part => scatter_seed(pen, middle_of_slot(slot), part))

@@ -72,7 +72,7 @@ pub const harvest_presses: List<Duration> = [
 pub fn play_as_demonstrated(tab: BrowserTab, field: Field, seed: Int) {
   var shown = Round(field, seed, is_demonstration: true), waited = 0.0
   shown.advance(200.0)
-  for news in shown.news.filter(item => item.what is :opened(_)) {
+  for news in shown.news.items.filter(item => item.what is :opened(_)) {
     while waited < news.at + 0.25 {
       wait(200ms)
       waited += 0.2

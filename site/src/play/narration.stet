@@ -2,7 +2,8 @@
 import ../rules/game { reunion_reward }
 import ../rules/passages { reaches_edge }
 import ./households { household }
-import ./round { Happening, Round }
+import ./newsreel { Happening }
+import ./round { Round }
 import ./still { Still }
 
 pub type Tone = calm | good | urgent | bad

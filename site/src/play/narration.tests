@@ -32,12 +32,12 @@ fn play_sloppily(field: Field, seed: Int) -> Int {
   var round = Round(field, seed), rng = random.new(seed), untold = 0
   var told: Told? = none
   while not round.game.maze.is_finished() {
-    heard = round.news.size
+    heard = round.news.items.size
     is_busy = is_trapping(line(round))
     is_tempted = is_busy or round.lesson is not none or advice.should_press(round.game)
     is_press = rng.chance(if is_tempted { 0.15 } else { 0.01 })
     if is_press { round.press() } else { round.advance(0.1) }
-    for news in round.news[heard..] {
+    for news in round.news.items[heard..] {
       if is_press and is_busy {
         untold += 1
       } else {
@@ -63,7 +63,7 @@ test "a press in a trapping's last moment isn't told afterward, but the next pre
   while not is_trapping(line(round)) { round.advance(0.01) }
   round.advance(4.9)
   round.press()
-  expect round.news.size == 2 and line(round) == "The Abaras are trapped."
+  expect round.news.items.size == 2 and line(round) == "The Abaras are trapped."
   round.advance(0.2)
   expect line(round) == "This row would seal in the Brennans!"
   round.press()

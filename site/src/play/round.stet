@@ -4,11 +4,12 @@ import random { Rng }
 import ../rules/advice
 import ../rules/fields { Field, head_start }
 import ../rules/game { Game, Reunion, is_in_reach }
-import ../rules/maze { Cell, Maze, Slot }
+import ../rules/maze { Maze, Slot }
 import ../rules/passages { reaches_edge, way_between }
 import ../rules/planter
 import ../rules/wild { WildNumber }
 import ./coach { Lesson }
+import ./newsreel { Happening, News, Newsreel }
 import ./outlook { Outlook, are_current, survey }
 import ./tractor { Leg, Tractor }
 import ./walkers { Walker }
@@ -18,19 +19,7 @@ const longest_tick = 0.04
 // With nobody left to save, the tractor finishes the maze this many times faster.
 const hopeless_speedup = 14.0
 
-// No piece of news takes longer than this to act out on the field.
-pub const news_seconds = 3.0
-
 pub type Stars = Int where 0 <= it <= 3
-
-pub type Happening =
-  | opened(Slot)
-  | reunited(pair: Reunion, way: List<Cell>)
-  | trapped(families: List<Int>, wall: Slot)
-  | out_of_tokens
-  | out_of_reach
-
-pub data News { what: Happening, at: F64 }
 
 // What a round needs in order to go on from the moment when a row's plan first appeared.
 type RowStart {
@@ -38,8 +27,7 @@ type RowStart {
   walkers: List<Walker>,
   rng: Rng,
   seconds: F64 = 0.0,
-  news_count: Size = 0,
-  bulletin: News? = none,
+  news: Newsreel = Newsreel(),
   taught: List<Lesson> = [],
 }
 
@@ -52,9 +40,7 @@ pub type Round {
   pub readonly tractor: Tractor = Tractor {},
   pub readonly seconds: F64 = 0.0,
   pub readonly last_sown_at: F64 = 0.0,
-  pub readonly news: List<News> = [],
-  // The last piece of news that was put into words.
-  bulletin: News? = none,
+  pub readonly news: Newsreel = Newsreel(),
   // While there's a lesson, the tractor waits beside its wall for a press.
   pub readonly lesson: Lesson? = none,
   taught: List<Lesson> = [],
@@ -94,10 +80,10 @@ pub type Round {
   // Without a press from the player, the tractor sows just what it showed, and no token is spent.
   claim every method except [press] { @is_demonstration or @game.kept_to_plan(old @game) }
   // Only a trapping or a reunion is told as time passes, so a press's words never turn up later.
-  claim every method except [press, report] {
+  claim every method except [press] {
     @is_demonstration
-      or identical(@bulletin, old @bulletin)
-      or @bulletin?.what is some(:trapped(_, _) | :reunited(_, _))
+      or identical(@news.bulletin, old @news.bulletin)
+      or @news.bulletin?.what is some(:trapped(_, _) | :reunited(_, _))
   }
 
 spec fn Round.keeps_past_of(self, earlier: Round) -> Bool {
@@ -170,8 +156,7 @@ pub fn Round.retry_from(self, row: Int) -> Round {
     tractor: Tractor { leg: if is_beginning { :starting } else { :turning } },
     seconds: start.seconds,
     last_sown_at: start.seconds,
-    news: @news[..start.news_count],
-    bulletin: start.bulletin,
+    news: start.news,
     taught: start.taught,
     is_demonstration: @is_demonstration,
     rng: start.rng,
@@ -196,7 +181,7 @@ pub fn Round.is_over(self) -> Bool {
   @tractor.leg == :gone
     and @walkers.count(walker => walker.whereabouts == :out and not walker.is_moving())
       == @game.free_count()
-    and @news.all(news => @seconds - news.at >= news_seconds)
+    and @news.is_acted_out(@seconds)
 }
 
 // One star is for getting anyone out, two for everyone, and three if they're all reunited too.
@@ -223,16 +208,7 @@ pub fn Round.in_danger(self) -> List<Int> { @families_where(number => @warns_of(
 // The news that the player is being told now. A lesson comes before any news.
 pub fn Round.news_on_show(self) -> Happening? {
   if @lesson is not none { return none }
-  news = try @bulletin
-  is_quiet = @in_danger().is_empty()
-  if @seconds - news.at < shelf_life(news.what, is_quiet) { news.what } else { none }
-}
-
-// For how many seconds a piece of news is shown.
-table shelf_life(what: Happening, is_quiet: Bool) -> F64 {
-  :out_of_reach or :opened(_) | _     => 1.5
-  _                           | false => 2.0
-  _                           | true  => 5.0
+  @news.on_show(@seconds, @in_danger().is_empty())
 }
 
 // Where an item of the plan will be sown.
@@ -286,8 +262,8 @@ pub fn Round.press(edit self) {
   }
 
   // Whatever the player is told about a press is true.
-  claim every i in old @news.size..@news.size {
-    match @news[i].what {
+  claim every i in old @news.items.size..@news.items.size {
+    match @news.items[i].what {
       :opened(slot) => gold == slot
       :out_of_tokens => old @game.tokens == 0
       :out_of_reach => gold is none and old @game.tokens > 0
@@ -296,22 +272,24 @@ pub fn Round.press(edit self) {
   }
 
   // What a press reports is put into words at once, unless that would hide the news of a trapping.
-  claim if @news.size == old @news.size or old @news_on_show() is some(:trapped(_, _)) {
-    identical(@bulletin, old @bulletin)
+  claim if @news.items.size == old @news.items.size or old @news_on_show() is some(:trapped(_, _)) {
+    identical(@news.bulletin, old @news.bulletin)
   } else {
-    identical(@bulletin, @news.last())
+    identical(@news.bulletin, @news.items.last())
   }
 
   claim identical(@seconds, old @seconds)
 
   // This comes first, since the press may end a lesson or a warning that had replaced the news.
-  is_told = @news_on_show() is not some(:trapped(_, _))
+  on_show = @news_on_show()
   if @target() is some(slot) {
     if @lesson.take() is some(learned) { @taught.push(learned) }
-    @report(if @game.press() { :opened(slot) } else { :out_of_tokens }, is_told)
+    what: Happening = if @game.press() { :opened(slot) } else { :out_of_tokens }
+    @news.report_press(News { what, at: @seconds }, on_show)
     @outlooks = survey(@game)
   } else if not @game.maze.is_finished() and not @game.plan.has(:opening) {
-    @report(if @game.tokens == 0 { :out_of_tokens } else { :out_of_reach }, is_told)
+    what: Happening = if @game.tokens == 0 { :out_of_tokens } else { :out_of_reach }
+    @news.report_press(News { what, at: @seconds }, on_show)
   }
 }
 
@@ -403,8 +381,7 @@ fn Round.start_row(edit self) {
     walkers: @walkers,
     rng: @rng,
     seconds: @seconds,
-    news_count: @news.size,
-    bulletin: @bulletin,
+    news: @news,
     taught: @taught,
   })
 }
@@ -418,7 +395,9 @@ fn Round.sow(edit self) {
   @outlooks = survey(@game)
   if reunion is some(pair) { @bring_together(pair) }
   newly_trapped = @trapped_families().filter(number => not were_trapped.has(number))
-  if not newly_trapped.is_empty() { @report(:trapped(newly_trapped, slot)) }
+  if not newly_trapped.is_empty() {
+    @news.report(News { what: :trapped(newly_trapped, slot), at: @seconds })
+  }
 }
 
 fn Round.trapped_families(self) -> List<Int> {
@@ -437,12 +416,5 @@ fn Round.bring_together(edit self, pair: Reunion) {
   half = way.size / 2
   @walkers[pair.first].run_along(way[1..half])
   @walkers[pair.second].run_along(way[half..way.size - 1].reversed())
-  @report(:reunited(pair, way))
-}
-
-// News that isn't told in words is still sounded and acted out.
-fn Round.report(edit self, take what: Happening, is_told: Bool = true) {
-  news = News { what, at: @seconds }
-  if is_told { @bulletin = news }
-  @news.push(news)
+  @news.report(News { what: :reunited(pair, way), at: @seconds })
 }

@@ -1,6 +1,8 @@
 import ../helpers/half_careful { press_half_carefully }
+import ../rules/maze { Cell }
 import ../rules/rehearsal
 import ../rules/wild
+import ./newsreel { news_seconds }
 import ./point { Point, middle_of_slot }
 
 fn play_out(edit round: Round, check: fn(Round)) {
@@ -14,7 +16,7 @@ fn play_out(edit round: Round, check: fn(Round)) {
 test "a press during the turn costs nothing" {
   var round = Round(:patch, 3)
   round.press()
-  expect round.game.tokens == 2 and round.news.last()?.what == :out_of_reach
+  expect round.game.tokens == 2 and round.news.items.last()?.what == :out_of_reach
 }
 
 test "the first wall of a row can't be skipped until the tractor has turned" {
@@ -52,7 +54,7 @@ test "a press leaves out the very wall that was marked, and a second press says 
   marked = round.target() else panic("no wall is marked")
   round.press()
   round.press()
-  expect round.news.map(news => news.what) == [:opened(marked)]
+  expect round.news.items.map(news => news.what) == [:opened(marked)]
   round.advance(1.2)
   expect round.game.maze.at(marked) == :opening and round.game.openings() == 1
 }
@@ -182,7 +184,7 @@ test "the news names each trapped family once, as soon as it's trapped" {
   var round = Round(each(:patch, :hill), each(1..4))
   play_out(edit round, now => {
     var named = List<Int>()
-    for news in now.news {
+    for news in now.news.items {
       if news.what is :trapped(numbers, _) { named.extend(numbers) }
     }
 
@@ -241,7 +243,7 @@ test "once a round is over, nothing that its picture shows is still changing" {
   expect later.game == round.game and later.news == round.news
   expect later.walkers.map(walker => walker.position)
     == round.walkers.map(walker => walker.position)
-  for news in round.news { expect round.seconds - news.at >= news_seconds }
+  for news in round.news.items { expect round.seconds - news.at >= news_seconds }
 }
 
 test "only the first two fields warn of danger" {
@@ -281,7 +283,7 @@ fn play_and_keep_starts(edit round: Round, edit rng: Rng) -> List<Round> {
 fn expect_alike(take a: Round, take b: Round) {
   for _ in 0..2 {
     expect a.game == b.game and a.walkers == b.walkers and a.tractor == b.tractor
-    expect a.seconds == b.seconds and a.news == b.news and a.bulletin == b.bulletin
+    expect a.seconds == b.seconds and a.news == b.news
     expect a.lesson == b.lesson and a.taught == b.taught and a.outlooks == b.outlooks
     a.advance(4.0)
     b.advance(4.0)

@@ -10,7 +10,7 @@ pub fn Still.new(played: Round, row: Int) -> Still {
   claim result.round.is_retry_of(played, row) and result.round.gold_wall() is none
 
   var culprits = List<Slot>(), trapped = List<Int>()
-  for news in played.news {
+  for news in played.news.items {
     if news.what is :trapped(families, wall) and wall.row == row {
       culprits.push(wall)
       trapped.extend(families)
@@ -22,7 +22,7 @@ pub fn Still.new(played: Round, row: Int) -> Still {
 
 // That's the row of the first trapping, or else the last in which the tractor has passed a slot.
 pub fn first_row_to_show(played: Round) -> Int {
-  for news in played.news {
+  for news in played.news.items {
     if news.what is :trapped(_, wall) { return wall.row }
   }
 

@@ -107,7 +107,7 @@ pub fn press() {
   claim if old @phase != :playing { @phase == old @phase }
 
   if @phase != :playing { return }
-  heard = @round.news.size
+  heard = @round.news.items.size
   @round.press()
   announce_news(heard)
 }
@@ -173,7 +173,7 @@ pub fn advance(seconds: F64) {
 }
 
 fn play_on(seconds: F64) {
-  (heard, was_planting) = (@round.news.size, not @round.game.maze.is_finished())
+  (heard, was_planting) = (@round.news.items.size, not @round.game.maze.is_finished())
   pass_frame(seconds, Clock.monotonic())
   if was_planting and @round.game.maze.is_finished() { records.keep(@round) }
   announce_news(heard)
@@ -196,7 +196,7 @@ fn pass_frame(seconds: F64, now: MonotonicTime) {
 }
 
 fn announce_news(heard: Size) {
-  for news in @round.news[heard..] { sound.announce(news.what) }
+  for news in @round.news.items[heard..] { sound.announce(news.what) }
 }
 
 fn finish() {

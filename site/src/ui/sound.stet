@@ -1,6 +1,7 @@
 // Little tunes, which are made as they're played.
 import browser
-import ../play/round { Happening, Stars }
+import ../play/newsreel { Happening }
+import ../play/round { Stars }
 import ./settings
 
 const note_gap = 0.1
