@@ -1,5 +1,5 @@
 // A round is a game as it unfolds in time. It can change the game only through the game's own
-// rules.
+// rules. Its parts have the starts of rows that a retry goes back to, and the stars.
 import random { Rng }
 import ../rules/advice
 import ../rules/fields { Field, head_start }
@@ -14,43 +14,34 @@ import ./outlook { Outlook, are_current, survey }
 import ./tractor { Leg, Tractor }
 import ./walkers { Walker }
 
+part retrying, stars
+
 const longest_tick = 0.04
 
 // With nobody left to save, the tractor finishes the maze this many times faster.
 const hopeless_speedup = 14.0
 
-pub type Stars = Int where 0 <= it <= 3
-
-// What a round needs in order to go on from the moment when a row's plan first appeared.
-type RowStart {
-  game: Game,
-  walkers: List<Walker>,
-  rng: Rng,
-  seconds: F64 = 0.0,
-  news: Newsreel = Newsreel(),
-  taught: List<Lesson> = [],
-}
-
+// A field that changes during play belongs in RowStart too, unless it can be worked out from that.
 pub type Round {
   pub readonly field: Field,
   pub readonly seed: Int,
   pub readonly game: Game,
   pub readonly walkers: List<Walker>,
   pub readonly outlooks: List<Outlook>,
-  pub readonly tractor: Tractor = Tractor {},
-  pub readonly seconds: F64 = 0.0,
-  pub readonly last_sown_at: F64 = 0.0,
-  pub readonly news: Newsreel = Newsreel(),
+  pub readonly tractor: Tractor,
+  pub readonly seconds: F64,
+  pub readonly last_sown_at: F64,
+  pub readonly news: Newsreel,
   // While there's a lesson, the tractor waits beside its wall for a press.
-  pub readonly lesson: Lesson? = none,
-  taught: List<Lesson> = [],
+  pub readonly lesson: Lesson?,
+  taught: List<Lesson>,
   // A demonstration makes its own presses.
   is_demonstration: Bool,
   rng: Rng,
   // There's one for each row that has started, after the head start.
   row_starts: List<RowStart>,
   // How many retries have led here since the field last started from its beginning.
-  pub readonly retries: Size = 0,
+  pub readonly retries: Size,
 }
   // The colors, the roster and the stars go by the outlooks, which are never out of date.
   claim are_current(@outlooks, @game)
@@ -58,19 +49,8 @@ pub type Round {
   claim if @lesson is not none {
     @tractor.leg == :passing and @game.tokens > 0 and @game.plan.first() == :corn
   }
-  // The starts that are kept are this round's own past, in order, with nothing that was given up.
-  claim every start in @row_starts { @game.grew_from(start.game) }
-  claim every i, later in @row_starts {
-    every j in 0..i { later.game.grew_from(@row_starts[j].game) }
-  }
-  // Each has the rows before its own planted, and just its own row planned.
-  claim every i, start in @row_starts {
-    start.game.maze.sown.size == (head_start + i) * @game.maze.slots_per_row()
-      and start.game.plan.size == @game.maze.slots_per_row()
-  }
-  // There's one for every row that has been planned since the head start.
-  claim @game.maze.sown.size + @game.plan.size
-    == (head_start + @row_starts.size) * @game.maze.slots_per_row()
+  // The starts that are kept are this round's own, and it has one for every row so far.
+  claim are_past_of(@row_starts, @game)
   // None of them ever changes, and nor does the count of retries.
   claim every method { @keeps_past_of(old self) }
   // Neither a press nor the passing of time undoes anything.
@@ -86,33 +66,12 @@ pub type Round {
       or @news.bulletin?.what is some(:trapped(_, _) | :reunited(_, _))
   }
 
-spec fn Round.keeps_past_of(self, earlier: Round) -> Bool {
-  @retries == earlier.retries
-    and @field == earlier.field
-    and @seed == earlier.seed
-    and @row_starts.size >= earlier.row_starts.size
-    and every i, start in earlier.row_starts { identical(@row_starts[i], start) }
-}
-
 pub fn Round.new(field: Field, seed: Int, is_demonstration: Bool = false) -> Round {
   claim result.field == field and result.seed == seed
   claim result.is_demonstration == is_demonstration and result.retries == 0
   claim result.row_starts.size == 1 and identical(result.row_starts[0].game, result.game)
 
-  var game = planter.start_game(field, seed)
-  game.add_to_plan(planter.plan_row(game, field, seed))
-  walkers = List.filled_by(field.families, number => Walker(number, game.families[number].gate()))
-  rng = random.new(seed)
-  Round {
-    field,
-    seed,
-    game,
-    walkers,
-    outlooks: survey(game),
-    is_demonstration,
-    rng,
-    row_starts: [RowStart { game, walkers, rng }],
-  }
+  round_from([first_start(field, seed)], field, seed, is_demonstration, 0)
 }
 
 // The claims about the page need to know that there's such a thing as a round.
@@ -125,55 +84,22 @@ pub spec fn example() -> Round {
     game,
     walkers: [],
     outlooks: [],
+    tractor: Tractor {},
+    seconds: 0.0,
+    last_sown_at: 0.0,
+    news: Newsreel(),
+    lesson: none,
+    taught: [],
     is_demonstration: false,
     rng: random.new(0),
     row_starts: [],
+    retries: 0,
   }
 }
 
 // It's read from the seed, so whatever keeps the field keeps its number. A set field has none.
 pub fn Round.wild_number(self) -> WildNumber? {
   if @field == :wild { wild.number_of(@seed) } else { none }
-}
-
-pub fn Round.can_go_back_to(self, row: Int) -> Bool {
-  head_start <= row < head_start + @row_starts.size
-}
-
-// A new round, which goes on from the start of one of this round's rows.
-pub fn Round.retry_from(self, row: Int) -> Round {
-  require @can_go_back_to(row)
-  claim result.is_retry_of(self, row)
-
-  start = @row_starts[row - head_start]
-  is_beginning = row == head_start
-  Round {
-    field: @field,
-    seed: @seed,
-    game: start.game,
-    walkers: start.walkers,
-    outlooks: survey(start.game),
-    tractor: Tractor { leg: if is_beginning { :starting } else { :turning } },
-    seconds: start.seconds,
-    last_sown_at: start.seconds,
-    news: start.news,
-    taught: start.taught,
-    is_demonstration: @is_demonstration,
-    rng: start.rng,
-    row_starts: @row_starts[..=row - head_start],
-    retries: if is_beginning { 0 } else { @retries + 1 },
-  }
-}
-
-// Whether this has the maze, plan, tokens, trappings and routes that the other had at the start of
-// the row, and can go back to the same starts as far as that, and to no others.
-pub spec fn Round.is_retry_of(self, other: Round, row: Int) -> Bool {
-  other.can_go_back_to(row)
-    and identical(@game, other.row_starts[row - head_start].game)
-    and identical(@row_starts[..], other.row_starts[..=row - head_start])
-    and @field == other.field
-    and @seed == other.seed
-    and @retries == if row == head_start { 0 } else { other.retries + 1 }
 }
 
 // A round ends once the field is at rest, since its picture can be saved from then on.
@@ -183,20 +109,6 @@ pub fn Round.is_over(self) -> Bool {
       == @game.free_count()
     and @news.is_acted_out(@seconds)
 }
-
-// One star is for getting anyone out, two for everyone, and three if they're all reunited too.
-pub fn Round.stars(self) -> Stars {
-  spec is_anyone_free = any family in @game.families { reaches_edge(@game.maze, family.cell()) }
-  spec is_everyone_free = every family in @game.families { reaches_edge(@game.maze, family.cell()) }
-  claim (result == 1) == (is_anyone_free and not is_everyone_free)
-  claim (result >= 2) == is_everyone_free
-  claim (result == 3) == (is_everyone_free and @game.is_one_group())
-
-  if @game.free_count() < @game.families.size { return min(@game.free_count(), 1) }
-  if @outlooks.all(outlook => outlook.leader == 0) { 3 } else { 2 }
-}
-
-pub fn Round.earns_rosette(self) -> Bool { @stars() == 3 and @retries == 0 }
 
 // Whether the player is told that the plan would seal this family in.
 pub fn Round.warns_of(self, number: Int) -> Bool {
@@ -367,23 +279,6 @@ fn Round.finish_leg(edit self) -> Leg {
   if not @game.plan.is_empty() { return :passing }
   @start_row()
   :turning
-}
-
-fn Round.start_row(edit self) {
-  proved require @lesson is none and @game.plan.is_empty()
-  claim @row_starts.size == old @row_starts.size + 1
-  claim identical(@row_starts[@row_starts.size - 1].game, @game)
-
-  @game.add_to_plan(planter.plan_row(@game, @field, @seed))
-  @outlooks = survey(@game)
-  @row_starts.push(RowStart {
-    game: @game,
-    walkers: @walkers,
-    rng: @rng,
-    seconds: @seconds,
-    news: @news,
-    taught: @taught,
-  })
 }
 
 fn Round.sow(edit self) {
