@@ -14,7 +14,7 @@ with Luck = RandomLuck {}
 // Only a landing pointer is heard here. `pointers.watch` hears the rest, and says why.
 view Page() {
   <main
-    class="light phase-{session.phase.name}"
+    class="light phase-{session.name_of(session.phase)}"
     on.keydown={keys.key_down(event)}
     on.keyup={keys.key_up(event)}
     on.pointerdown={pointers.land(event)}
@@ -23,7 +23,7 @@ view Page() {
     <section class="panel">
       match session.phase {
         :choosing => <Menu/>
-        :playing | :paused | :looking_back => <Dashboard/>
+        :playing | :paused | :looking_back(_, _) => <Dashboard/>
         :over => <Results/>
       }
     </section>

@@ -1,6 +1,6 @@
 // The fingers, pens and mouse buttons that are down, and which of them can still make a tap.
 import browser
-import ./session { Phase }
+import ./session { Phase, name_of }
 
 // A pointer that goes further than this many pixels from where it landed is dragging.
 const longest_wobble = 15.0
@@ -22,7 +22,7 @@ pub data Contact {
 }
 
 // One that landed in another phase wasn't aimed at anything that's shown now.
-pub fn Contact.is_left_over(self, now: Phase) -> Bool { @phase != now }
+pub fn Contact.is_left_over(self, now: Phase) -> Bool { name_of(@phase) != name_of(now) }
 
 pub fn Contact.is_tap(self, now: Phase) -> Bool { not @is_gesture and not @is_left_over(now) }
 

@@ -19,7 +19,7 @@ pub view Dashboard() {
   }
 
   <header>
-    if session.phase != :looking_back { <GoBackButton/> }
+    if session.phase is not :looking_back(_, _) { <GoBackButton/> }
     <hgroup>
       <h1>{narration.name(session.round)}</h1>
       <p class="progress">"Row {@row} of {@field.rows}"</p>
@@ -28,7 +28,7 @@ pub view Dashboard() {
       <button class="icon" aria-label="Pause" aria-keyshortcuts="P" on.click={session.pause()}>
         <Icon name={icons.pause}/>
       </button>
-    } else if session.phase == :looking_back {
+    } else if session.phase is :looking_back(_, _) {
       <CancelButton/>
     }
   </header>
@@ -38,7 +38,7 @@ pub view Dashboard() {
   <div class="controls">
     match session.phase {
       :paused => <PauseMenu/>
-      :looking_back => <RowChooser/>
+      :looking_back(on_show, _) => <RowChooser row={on_show}/>
       else => <Pedals/>
     }
   </div>

@@ -14,11 +14,11 @@ pub view CancelButton() {
   <button aria-keyshortcuts="Escape" on.click={session.stop_looking()}>"Cancel"</button>
 }
 
-pub view RowChooser() {
+pub view RowChooser(row: Int) {
   <StepButton step={-1} aria-keyshortcuts="ArrowLeft">"Earlier"</StepButton>
   <StepButton step={1} aria-keyshortcuts="ArrowRight">"Later"</StepButton>
   <LeaveButton class="primary big" autofocus on.leave={session.retry()}>
-    "Retry from row {session.row_on_show + 1}"
+    "Retry from row {row + 1}"
   </LeaveButton>
 }
 

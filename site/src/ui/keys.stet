@@ -39,7 +39,7 @@ pub fn key_down(event: KeyEvent) {
     :paused if event.key == " " and is_control_focused() => return
     :paused => while_paused
     :over => at_the_results
-    :looking_back => while_looking_back
+    :looking_back(_, _) => while_looking_back
     :choosing => return
   }
 

@@ -13,7 +13,22 @@ const hurried_speed = 3.5
 const slow_speed = 0.6
 const time_to_come_back = 1s
 
-pub type Phase = choosing | playing | paused | over | looking_back
+pub type Phase =
+  | choosing
+  | playing
+  | paused
+  | over
+  // The row is the one on show. Cancel returns to the results or to a pause.
+  | looking_back(row: Int, is_from_results: Bool)
+
+// It's the same for every row that's looked at. The style sheet knows a phase by it.
+pub table name_of(phase: Phase) -> Literal {
+  :choosing           => "choosing"
+  :playing            => "playing"
+  :paused             => "paused"
+  :over               => "over"
+  :looking_back(_, _) => "looking_back"
+}
 
 // Several of these can be holding to hurry at once, and each lets go by itself.
 pub type Holder = key(code: Text) | pointer(id: Int)
@@ -25,15 +40,7 @@ var holders = Set<Holder>()
 // After a resume, the tractor stands until this time.
 var stands_until = MonotonicTime.distant_past()
 
-// These two matter only while the player is looking back.
-pub var row_on_show = 0
-var phase_to_return_to = Phase.paused
-
-pub live looked_at: Still? = if @phase == :looking_back {
-  Still(@round, @row_on_show)
-} else {
-  none
-}
+pub live looked_at: Still? = if @phase is :looking_back(row, _) { Still(@round, row) } else { none }
 
 pub live shown = @looked_at?.round else @round
 
@@ -81,11 +88,11 @@ pub fn start_over() {
 }
 
 pub fn retry() {
-  claim if old @phase == :looking_back {
-    @round.is_retry_of(old @round, old @row_on_show) and @phase == :playing
+  claim if old @phase is :looking_back(row, _) {
+    @round.is_retry_of(old @round, row) and @phase == :playing
   }
 
-  if @phase == :looking_back { begin(@round.retry_from(@row_on_show)) }
+  if @phase is :looking_back(row, _) { begin(@round.retry_from(row)) }
 }
 
 fn begin(take fresh: Round) {
@@ -136,29 +143,33 @@ pub fn resume() {
 pub fn go_back() {
   claim identical(@round, old @round)
 
-  if @phase is :choosing | :looking_back { return }
+  if @phase is :choosing | :looking_back(_, _) { return }
   pause()
-  @phase_to_return_to = @phase
-  @phase = :looking_back
-  @row_on_show = first_row_to_show(@round)
+  @phase = :looking_back(first_row_to_show(@round), @phase == :over)
 }
 
-pub fn can_step(rows: Int) -> Bool { @round.can_go_back_to(@row_on_show + rows) }
+pub fn can_step(rows: Int) -> Bool {
+  @phase is :looking_back(row, _) and @round.can_go_back_to(row + rows)
+}
 
 pub fn step(rows: Int) {
   claim identical(@round, old @round)
 
-  if can_step(rows) { @row_on_show += rows }
+  if @phase is :looking_back(row, is_from_results) and can_step(rows) {
+    @phase = :looking_back(row + rows, is_from_results)
+  }
 }
 
 pub fn stop_looking() {
   claim identical(@round, old @round)
 
-  if @phase == :looking_back { @phase = @phase_to_return_to }
+  if @phase is :looking_back(_, is_from_results) {
+    @phase = if is_from_results { :over } else { :paused }
+  }
 }
 
 pub fn advance(seconds: F64) {
-  claim if old @phase is :paused | :looking_back { identical(@round, old @round) }
+  claim if old @phase is :paused | :looking_back(_, _) { identical(@round, old @round) }
 
   match @phase {
     :choosing if Window.matches_media("(prefers-reduced-motion: reduce)") => {}
@@ -167,7 +178,7 @@ pub fn advance(seconds: F64) {
       if @round.is_over() { @round = demonstration() }
     }
     :playing => play_on(seconds)
-    :paused | :looking_back => {}
+    :paused | :looking_back(_, _) => {}
     :over => @round.advance(seconds)
   }
 }
