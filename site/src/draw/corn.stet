@@ -4,12 +4,14 @@ import math { pi, tau }
 import random { Rng }
 import ../play/point { Point, middle_of_slot }
 import ../play/round { Round }
-import ../rules/maze { Cell, runs_rightward }
+import ../rules/maze { Cell, Maze, runs_rightward }
 import ./brush { Pen, at, box, dot, line }
 
 const straw = "#f0dba4"
 const tilled_soil = "#8a6240"
-const sprouting_seconds = 0.35
+
+// A wall is fully grown at this age.
+pub const sprouting_seconds = 0.35
 
 // The size of a wall's picture in cells, with room for its leaves.
 const sprite_length = 1.5
@@ -86,17 +88,12 @@ pub fn draw_paths(pen: Pen, round: Round) {
   pen.fill()
 }
 
-pub fn draw_walls(pen: Pen, stamps: Stamps, round: Round, is_still: Bool) {
-  maze = round.game.maze
+// Only the slot that was sown last can have a wall that's still growing. Its age is in seconds.
+pub fn draw_walls(pen: Pen, stamps: Stamps, maze: Maze, last_slot_age: F64) {
   for turn, sowing in maze.sown {
     if sowing != :corn { continue }
     slot = maze.slot_of(turn)
-    age = if turn == maze.sown.size - 1 and not is_still {
-      round.seconds - round.last_sown_at
-    } else {
-      sprouting_seconds
-    }
-
+    age = if turn == maze.sown.size - 1 { last_slot_age } else { sprouting_seconds }
     growth = 0.2 + 0.8 * min(age / sprouting_seconds, 1.0)
     stamps.stamp(pen, middle_of_slot(slot), slot.is_far_side(), turn, growth: growth)
   }

@@ -2,7 +2,6 @@
 import browser
 import ../play/round { Round }
 import ../play/still { Still }
-import ../rules/maze { Slot }
 import ./brush { Pen }
 import ./corn { Stamps }
 import ./flourishes
@@ -21,36 +20,53 @@ pub fn Scene.new(layout: Layout) -> Scene {
   Scene { layout, backdrop: pen.canvas, stamps: Stamps(layout.cell_size()) }
 }
 
-pub fn Scene.draw(self, pen: Pen, round: Round) { @paint(pen, round, [], is_still: false) }
-
-pub fn Scene.draw_still(self, pen: Pen, still: Still) {
-  @paint(pen, still.round, still.culprits, is_still: true)
+pub fn Scene.draw(self, pen: Pen, round: Round) {
+  @on_ground(pen, round, () => {
+    flourishes.draw_on_ground(pen, round)
+    @draw_field(pen, round, round.seconds - round.last_sown_at)
+    machine.draw_plan(pen, round)
+    people.draw_gates(pen, round)
+    if round.game.maze.is_finished() { people.draw_routes(pen, round) }
+    machine.draw_tractor(pen, round)
+    people.draw_families(pen, round)
+    hints.draw_warnings(pen, round)
+    hints.draw_lesson(pen, round)
+    flourishes.draw_in_air(pen, round)
+    people.draw_balloons(pen, round)
+  })
 }
 
 // A still leaves out the short animations, which would hide its walls for as long as it's shown.
-fn Scene.paint(self, pen: Pen, round: Round, culprits: [Slot], is_still: Bool) {
+pub fn Scene.draw_still(self, pen: Pen, still: Still) {
+  round = still.round
+  @on_ground(pen, round, () => {
+    @draw_field(pen, round, corn.sprouting_seconds)
+    people.draw_gates(pen, round)
+
+    // A row starts with the tractor on its first wall, and here it never drives off.
+    machine.draw_tractor(pen, round)
+    machine.draw_plan(pen, round)
+    machine.draw_culprits(pen, still.culprits)
+    people.draw_families(pen, round)
+    hints.draw_warnings(pen, round)
+    people.draw_balloons(pen, round)
+  })
+}
+
+// Paints the ground, and then whatever stands on it, with the pen measuring in cells.
+fn Scene.on_ground(self, pen: Pen, round: Round, draw_the_rest: fn()) {
   pen.save()
   pen.draw_image(@backdrop, 0, 0)
   brush.measure_in_cells(pen, @layout)
   corn.draw_paths(pen, round)
   hints.draw_reaches(pen, round)
-  if not is_still { flourishes.draw_on_ground(pen, round) }
+  draw_the_rest()
+  pen.restore()
+}
+
+fn Scene.draw_field(self, pen: Pen, round: Round, last_slot_age: F64) {
   people.draw_blankets(pen, round)
   corn.draw_hedge(pen, @stamps, round)
-  corn.draw_walls(pen, @stamps, round, is_still)
+  corn.draw_walls(pen, @stamps, round.game.maze, last_slot_age)
   machine.draw_openings(pen, round)
-  machine.draw_plan(pen, round)
-  people.draw_gates(pen, round)
-  if round.game.maze.is_finished() { people.draw_routes(pen, round) }
-  machine.draw_tractor(pen, round)
-
-  // A row starts with the tractor on its first wall, and in a still it never drives off.
-  if is_still { machine.draw_plan(pen, round) }
-  machine.draw_culprits(pen, culprits)
-  people.draw_families(pen, round)
-  hints.draw_warnings(pen, round)
-  hints.draw_lesson(pen, round)
-  if not is_still { flourishes.draw_in_air(pen, round) }
-  people.draw_balloons(pen, round)
-  pen.restore()
 }
