@@ -1,4 +1,4 @@
-// In Pumpkin Patch, the tractor starts on row 2 after 5 seconds, and passes a slot every 0.56.
+// In Pumpkin Patch, the tractor starts on row 3 after 5 seconds, and passes a slot every 0.56.
 // That row is ".|-|..-|-.-|.".
 import test_tabs { BrowserTab, TestColor, css, wait }
 import ../helpers/easel { Easel, hex }
@@ -7,7 +7,7 @@ import ../helpers/player { open_field }
 
 with test_tabs
 
-// The places in row 2 that are gold. The button has to be lit exactly when there's one.
+// The places in row 3 that are gold. The button has to be lit exactly when there's one.
 fn gold_places(tab: BrowserTab) -> List<Int> {
   easel = Easel(tab, :patch)
   places = List.filled_by(13, place => place).filter(place => {

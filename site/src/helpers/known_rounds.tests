@@ -13,7 +13,7 @@ pub fn is_last_chance_gold(tab: BrowserTab) -> Bool {
   hex(Easel(tab, :patch).color(Point { x: 2.0, y: 2.5 })) == "#ffc933"
 }
 
-// Takes both of the coach's lessons. A perfect round also skips slot 1 of row 5, which leads the
+// Takes both of the coach's lessons. A perfect round also skips slot 1 of row 6, which leads the
 // other two families to the Castillos and their way out.
 fn pauses_before_presses(is_perfect: Bool) -> List<Duration> {
   if is_perfect { [13s, 7s, 22.6s] } else { [13s, 7s] }

@@ -60,16 +60,17 @@ pub fn hurry_to_the_end(tab: BrowserTab) {
   wait(1s)
 }
 
-pub fn go_back_to(tab: BrowserTab, row: Int) {
+// A row's number is the one that the page shows.
+pub fn go_back_to(tab: BrowserTab, row_number: Int) {
   tab.press("r")
   for _ in 0..12 { tab.press("left") }
-  for _ in 3..row { tab.press("right") }
+  for _ in 3..row_number { tab.press("right") }
   wait(1s)
 }
 
-pub fn retry_from(tab: BrowserTab, row: Int) {
-  go_back_to(tab, row)
-  tab.click("Retry from row {row}")
+pub fn retry_from(tab: BrowserTab, row_number: Int) {
+  go_back_to(tab, row_number)
+  tab.click("Retry from row {row_number}")
 }
 
 // Plays a Wild Field out, and reads the finished maze.

@@ -1,4 +1,4 @@
-// Places in the field, measured in cells. y grows toward the headland, as row numbers do.
+// Places in the field, measured in cells. y grows toward the headland, as rows do.
 import ../rules/maze { Cell, Slot }
 
 pub data Point { x: F64, y: F64 }

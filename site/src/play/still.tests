@@ -55,7 +55,7 @@ test "looking back opens on the first trapping, even if that was a row's last wa
   expect narration.hindsight(Still(round, 2)).text == "Nobody was trapped in this row."
 }
 
-// Row 3 starts at 12.28 seconds, and the tractor has passed its first slot at 15.44.
+// Row 4 starts at 12.28 seconds, and the tractor has passed its first slot at 15.44.
 test "with nobody trapped, looking back opens on the last row in which a slot was passed" {
   (seconds, row) = each((0.0, 2), (6.0, 2), (12.4, 2), (15.4, 2), (15.5, 3), (200.0, 8))
   var round = Round(:patch, 3, is_demonstration: true)

@@ -1,6 +1,8 @@
 // The maze is the list of what the tractor has sown so far, in the order that it drove.
 
-// Row 0 is planted first. The row after the last one is the headland, which is never planted.
+// In code a `row` is an index, from 0. The page counts from 1, and so do comments and tests'
+// titles, so "row 3" is `row: 2`. The row after the last one is the headland, which is never
+// planted.
 pub data Cell { row: Int, column: Int }
 
 // A slot is where a wall can stand. Along a row, place 2c is the far side of column c, and place
@@ -42,7 +44,7 @@ pub fn Maze.slots_per_row(self) -> Int { 2 * @columns - 1 }
 
 pub fn Maze.is_finished(self) -> Bool { @sown.size == @rows * @slots_per_row() }
 
-// This is also the number of the row that's being sown.
+// This is also the index of the row that's being sown.
 pub fn Maze.finished_rows(self) -> Int { @sown.size / @slots_per_row() }
 
 pub fn runs_rightward(row: Int) -> Bool { row % 2 == 0 }

@@ -16,7 +16,8 @@ pub fn sowings(row: Int, sketch: Str) -> List<Sowing> {
   if runs_rightward(row) { seen } else { seen.reversed() }
 }
 
-// The first sketch is row 0, and the last may be only the part of its row that's been sown.
+// The first sketch is of the first row, and the last may be only the part of its row that's been
+// sown.
 pub fn sketched(columns: Span, rows: Span, sketches: [Str]) -> Maze {
   var grown = Maze(columns, rows)
   for row, sketch in sketches {

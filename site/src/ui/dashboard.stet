@@ -11,7 +11,7 @@ import ./settings { Switches }
 
 pub view Dashboard() {
   live field = session.round.field
-  live row = min(session.shown.game.maze.finished_rows() + 1, @field.rows)
+  live row_number = min(session.shown.game.maze.finished_rows() + 1, @field.rows)
   live remark = if session.looked_at is some(still) {
     narration.hindsight(still)
   } else {
@@ -22,7 +22,7 @@ pub view Dashboard() {
     if session.phase is not :looking_back(_, _) { <GoBackButton/> }
     <hgroup>
       <h1>{narration.name(session.round)}</h1>
-      <p class="progress">"Row {@row} of {@field.rows}"</p>
+      <p class="progress">"Row {@row_number} of {@field.rows}"</p>
     </hgroup>
     if session.phase == :playing {
       <button class="icon" aria-label="Pause" aria-keyshortcuts="P" on.click={session.pause()}>
@@ -38,7 +38,7 @@ pub view Dashboard() {
   <div class="controls">
     match session.phase {
       :paused => <PauseMenu/>
-      :looking_back(on_show, _) => <RowChooser row={on_show}/>
+      :looking_back(row, _) => <RowChooser row={row}/>
       else => <Pedals/>
     }
   </div>

@@ -1,4 +1,4 @@
-// In Pumpkin Patch, the tractor starts on row 2 after 5 seconds, and passes a slot every 0.56.
+// In Pumpkin Patch, the tractor starts on row 3 after 5 seconds, and passes a slot every 0.56.
 // At 7 seconds it's at slot 3, which is the wall between the Abaras and the Brennans.
 import random
 import test_tabs { BrowserTab, TestColor, css, wait }
