@@ -49,8 +49,7 @@ fn title(pen: Pen, round: Round) {
   pen.font = "40px system-ui, sans-serif"
 
   // In a wide typeface, a long tally is squeezed to fit.
-  tally = "{narration.name(round)}: {narration.tally(round)}"
-  pen.fill_text(tally, margin, 220, width - 2.0 * margin)
+  pen.fill_text(narration.tally(round), margin, 220, width - 2.0 * margin)
 }
 
 fn key_entry(pen: Pen, round: Round, number: Int) {

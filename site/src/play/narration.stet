@@ -104,10 +104,12 @@ pub fn headline(round: Round) -> Str {
   }
 }
 
+// The results and the saved picture both have this line.
 pub fn tally(round: Round) -> Text {
   game = round.game
   openings = game.openings().with_noun("opening", "openings")
   reunions = game.reunions.with_noun("reunion", "reunions")
   retries = if round.retries == 0 { "" } else { ", {round.retries.with_noun("retry", "retries")}" }
-  "{game.free_count()} of {game.families.size} families out, {openings}, {reunions}{retries}"
+  out = "{game.free_count()} of {game.families.size} families out"
+  "{name(round)}: {out}, {openings}, {reunions}{retries}"
 }

@@ -1,4 +1,7 @@
-// Looks ahead to the end of the planned row. The hints and the demonstration both use this.
+// Looks ahead to the end of the planned row, for the warnings, the coach and the demonstration.
+//
+// `should_press` also plays the rehearsal that picks each Wild Field's seed. People keep those
+// fields' numbers, so an edit that changes any of its answers can change their mazes.
 import ./game { Game, leaders_in }
 import ./maze { Maze }
 import ./passages { is_sealed_in }

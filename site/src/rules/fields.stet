@@ -6,7 +6,8 @@ import ./maze { Cell, Span }
 pub type Help = coach | warnings | colors | unaided
 
 // The planter tries to seal a group in `threats` times, and takes `pace` seconds to pass a slot.
-// A field with no seed is different every time.
+// A Wild Field gets its seed from its number, in wild.stet. People keep those numbers, so its size,
+// its families and its threats have to stay as they are.
 pub table Field | title: Str | columns: Span | rows: Span | families: Int | threats: Int | pace: F64
     | help: Help | seed: Int? {
   furrow  | "First Furrow"   | 6  | 7  | 3 | 3  | 0.62 | :coach    | 11
@@ -17,6 +18,9 @@ pub table Field | title: Str | columns: Span | rows: Span | families: Int | thre
   harvest | "Last Harvest"   | 11 | 14 | 8 | 14 | 0.4  | :unaided  | 4
   wild    | "Wild Field"     | 9  | 12 | 6 | 10 | 0.48 | :unaided  | none
 }
+
+// So `field == :wild` is all that code has to ask.
+claim every field: Field { (field.seed is none) == (field == :wild) }
 
 pub const starting_tokens = 2
 

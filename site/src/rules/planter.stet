@@ -1,5 +1,8 @@
 // Plans each row by Eller's algorithm, which builds a maze a row at a time by giving every region a
 // way forward. This planter is careless, and now and then forgets a region that has people in it.
+//
+// People keep the numbers of Wild Fields. An edit to a chance here, or to the order of the random
+// draws, changes their mazes, and those of the set fields too. wild.tests pins a few of them.
 import random { Rng }
 import ./fields { Field, head_start, starting_tokens }
 import ./game { Game }

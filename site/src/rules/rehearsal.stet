@@ -1,4 +1,5 @@
-// Plays whole games without a clock, to find out whether a field can be won.
+// Plays whole games without a clock, to find out whether a field can be won. That picks each Wild
+// Field's seed, so an edit here can change the mazes of numbers that people keep.
 import ./advice
 import ./fields { Field }
 import ./game { Game }

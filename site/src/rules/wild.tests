@@ -16,8 +16,9 @@ fn fingerprint(game: Game) -> Text {
   codec.hex(sha256.sha256(walls.bytes)[..4])
 }
 
-// Players keep these numbers. If this fails, then a change to the planter, the rehearsal or the
-// random numbers has given their fields other walls, so undo that and leave these as they are.
+// Players keep these numbers. If this fails, then a change to the planter, the advice, the
+// rehearsal or the random numbers has given their fields other walls, so undo that and leave these
+// as they are.
 test "a number has the maze that it always had, with no openings and with a careful player's" {
   (number, idle, careful) = each(
     (0, "31fe1f6c", "edcd4658"),

@@ -26,7 +26,7 @@ pub view Menu() {
         <button class="plain" on.click={session.start(field)}>
           <strong>{field.title}</strong>
           <small>
-            if field.seed is none { "Always new" } else { "{field.families} families" }
+            if field == :wild { "Always new" } else { "{field.families} families" }
           </small>
           if records.has_rosette(field) { <Rosette/> }
           <Rating stars={records.best(field)}/>

@@ -18,7 +18,7 @@ pub view Results() {
     <GoBackButton/>
     <hgroup>
       <h1>{narration.headline(session.round)}</h1>
-      <p class="tally">"{narration.name(session.round)}: {narration.tally(session.round)}"</p>
+      <p class="tally">{narration.tally(session.round)}</p>
     </hgroup>
   </header>
   <div class="goals" role="img" aria-label="{@stars} of 3 stars">

@@ -64,7 +64,7 @@ pub fn start(field: Field) {
   // A field gets its own seed, or else one that has been played through and won.
   claim before Round.new(chosen, seed, _) {
     chosen == field
-      and if field.seed is none { rehearsal.can_be_won(field, seed) } else { field.seed == seed }
+      and if field == :wild { rehearsal.can_be_won(field, seed) } else { field.seed == seed }
   }
 
   // The number that a new Wild Field shows is one that leads to its seed.
@@ -72,7 +72,8 @@ pub fn start(field: Field) {
     @round.wild_number() is some(shown) and @round.seed == wild.fair_seed(shown)
   }
 
-  begin(Round(field, field.seed else wild.fair_seed(Luck.draw_number())))
+  if field == :wild { return start_wild(Luck.draw_number()) }
+  begin(Round(field, field.seed else panic("a set field has a seed")))
 }
 
 pub fn start_wild(number: WildNumber) {
