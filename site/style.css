@@ -196,40 +196,29 @@ button.big { min-height: 3.4rem; font-size: 1.15rem; font-weight: 700 }
 .goals small { color: var(--paper) }
 .controls .save { flex-basis: 100%; font-weight: 700 }
 
-/* Small screens */
+/* Small screens
 
+   Each block is for some of the screens of the block around it, and adds to that. Sizes are in
+   pixels, and a screen is upright if it's no wider than it's high.
+
+   Screen                        Panel                        Roster
+   upright, up to 860 wide       compact, below the field     only when looking back
+   any other, over 790 high      on the left, 384 wide        always
+              721 to 790 high    the same, with less space    always
+              521 to 720 high    compact, 384 wide            always
+              370 to 520 high    compact, 304 wide            only when looking back
+              under 370 high     tighter, 304 to 512 wide     only when looking back */
+
+/* A touch screen has no keys to show, and a narrow one has no room for them. */
 @media (hover: none), (max-width: 440px) { button kbd.shortcut { display: none } }
 
 /* This keeps a roster of eight whole on a laptop. */
-@media (max-height: 790px) { .panel { gap: 0.6rem; padding-block: 0.8rem } }
-
-/* A phone on its side has no room for the roster, and the field shows the same. */
-@media (max-height: 520px) and (orientation: landscape) {
-  main { grid-template-columns: 19rem minmax(0, 1fr) }
-  .panel .roster { display: none }
+@media (720px < height <= 790px) and (orientation: landscape) {
+  .panel { gap: 0.6rem; padding-block: 0.8rem }
 }
 
-@media (max-width: 860px) and (orientation: portrait) {
-  main { grid-template: minmax(0, 1fr) auto / minmax(0, 1fr) }
-  .panel { grid-row: 2; max-height: 52dvh }
-  .panel .roster { display: none }
-}
-
-/* Looking back needs only one line of buttons, which leaves a phone room for a roster of letters. */
-@media (max-height: 520px) and (orientation: landscape), (max-width: 860px) and (orientation: portrait) {
-  .phase-looking_back .roster {
-    display: grid;
-    flex: none;
-    grid-template-columns: repeat(auto-fill, minmax(5rem, 1fr));
-    gap: 0.15rem;
-  }
-
-  .roster li { position: relative; gap: 0.1rem }
-  .roster strong { position: absolute; width: 1px; height: 1px; overflow: hidden; opacity: 0 }
-  .roster small { margin: 0; padding: 0 0.2rem; font-size: 0.68rem; white-space: nowrap }
-  .balloon { flex: none; width: 1rem; font-size: 0.68rem; line-height: 1.15rem }
-}
-
+/* Compact, for a small laptop or a phone. The header has one line, the words are smaller, and
+   buttons share their lines. */
 @media (max-height: 720px), (max-width: 860px) and (orientation: portrait) {
   .panel { gap: 0.55rem; padding: 0.8rem 1rem }
   .panel header { flex-wrap: nowrap; align-items: center; min-height: 2.5rem }
@@ -244,25 +233,55 @@ button.big { min-height: 3.4rem; font-size: 1.15rem; font-weight: 700 }
   .purse .token { width: 1.25rem }
   .remark { min-height: 3.5rem }
   .controls .big { min-height: 3.2rem }
-  .controls .skip, .phase-over .controls :is(.big, .save) { flex-basis: 45% }
+  .phase-over .controls :is(.big, .save) { flex-basis: 45% }
   .phase-over .controls .big { font-size: 0.95rem }
   .phase-looking_back .controls button { flex-basis: auto; min-height: 2.7rem; padding-inline: 0.5rem }
   .phase-looking_back .controls .big { flex-basis: 9.2rem; font-size: 0.9rem }
   .goals { padding: 0.4rem }
   .goals .star svg { width: 1.6rem; height: 1.6rem }
-}
 
-/* Under a browser's bars, a phone on its side has less height still. The field then needs little
-   width, so the panel takes the rest, and its words need fewer lines. Buttons keep their height. */
-@media (max-height: 369px) and (orientation: landscape) {
-  main:not(.phase-choosing) {
-    grid-template-columns: clamp(19rem, 100vw - 100dvh, 32rem) minmax(0, 1fr);
+  /* Skip may share a line with Hurry, except on the shortest screens while both show their keys. */
+  @media not all and (max-height: 369px) and (orientation: landscape) and (hover: hover) {
+    .controls .skip { flex-basis: 45% }
   }
 
-  main:not(.phase-choosing) .panel { gap: 0.25rem; padding-block: 0.4rem }
-  .purse { height: 1.9rem }
-  .remark { min-height: 2.9rem; padding-block: 0.2rem }
+  /* A phone, either way up, has no room for the roster, and the field shows the same. Looking back
+     needs only one line of buttons, which leaves room for a roster of letters. */
+  @media (orientation: portrait), (max-height: 520px) {
+    main:not(.phase-looking_back) .roster { display: none }
 
-  /* With their keys on them, the pedals keep a line each. */
-  @media (hover: hover) { .controls .skip { flex-basis: 100% } }
+    .panel .roster {
+      flex: none;
+      grid-template-columns: repeat(auto-fill, minmax(5rem, 1fr));
+      gap: 0.15rem;
+    }
+
+    .roster li { position: relative; gap: 0.1rem }
+    .roster strong { position: absolute; width: 1px; height: 1px; overflow: hidden; opacity: 0 }
+    .roster small { margin: 0; padding: 0 0.2rem; font-size: 0.68rem; white-space: nowrap }
+    .balloon { flex: none; width: 1rem; font-size: 0.68rem; line-height: 1.15rem }
+
+    /* Upright, the panel is below the field. */
+    @media (orientation: portrait) {
+      main { grid-template: minmax(0, 1fr) auto / minmax(0, 1fr) }
+      .panel { grid-row: 2; max-height: 52dvh }
+    }
+
+    /* On its side, the panel is narrower. */
+    @media (orientation: landscape) {
+      main { grid-template-columns: 19rem minmax(0, 1fr) }
+
+      /* Under a browser's bars there's less height still. The field then needs little width, so the
+         panel takes the rest, and its words need fewer lines. Buttons keep their height. */
+      @media (max-height: 369px) {
+        main:not(.phase-choosing) {
+          grid-template-columns: clamp(19rem, 100vw - 100dvh, 32rem) minmax(0, 1fr);
+        }
+
+        main:not(.phase-choosing) .panel { gap: 0.25rem; padding-block: 0.4rem }
+        .purse { height: 1.9rem }
+        .remark { min-height: 2.9rem; padding-block: 0.2rem }
+      }
+    }
+  }
 }
