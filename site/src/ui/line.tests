@@ -17,6 +17,7 @@ test "a press that's too early, or has no token, is explained and costs nothing"
   expect line(tab) == "You have no tokens left." and purse(tab) == "0 tokens"
 }
 
+// This is the first round that README.md describes.
 test "the first field waits for a newcomer to press" {
   tab = open_field(:furrow)
   wait(20s)
@@ -27,6 +28,7 @@ test "the first field waits for a newcomer to press" {
   tab.press("space")
   wait(1s)
   expect purse(tab) == "2 tokens"
+  expect line(tab) == "The Abaras and Brennans are reunited. You earn 2 tokens!"
 }
 
 test "a player with no tokens isn't told to wait for a gold wall" {
